@@ -1,0 +1,144 @@
+// A desk in the middle of a game, and the one way to change it, which is to slide a sheet.
+import ./grid { Area, Direction, Square }
+import ./pile { Sheet, Topic, are_joined, bitten, bundle_covers, slid }
+
+pub const moves_per_bite = 3
+
+// The parts of a desk that never move. Paper slides through the stapler's jaws, but not through
+// its hinge, which is the square above them.
+pub data Surface { width: Int, height: Int, jaws: Square }
+
+pub fn Surface.area(self) -> Area { Area { x: 0, y: 0, width: @width, height: @height } }
+pub fn Surface.hinge(self) -> Square { @jaws.step(:up) }
+
+// Why a move can't be made.
+pub type Refusal = game_over | edge | hinge
+
+pub type Outcome = playing | spoiled | finished
+
+pub type Desk {
+  pub readonly surface: Surface,
+  pub readonly sheets: List<Sheet>,
+  pub readonly moves: Int,
+}
+  claim @moves >= 0
+  // No sheet hangs over the edge, or passes through the hinge.
+  claim every sheet in @sheets {
+    @surface.area().contains(sheet.area) and not sheet.area.covers(@surface.hinge())
+  }
+
+// A desk of loose sheets, given from the bottom of the pile up. It's none if they don't fit.
+pub fn Desk.lay_out(surface: Surface, papers: [(Topic, Area)]) -> Desk? {
+  sheets =
+    List.filled_by(papers.size, i => Sheet { topic: papers[i].0, area: papers[i].1, bundle: i })
+  if paper_refusal(surface, sheets) is not none { return none }
+  Desk { surface, sheets, moves: 0 }
+}
+
+fn paper_refusal(surface: Surface, sheets: [Sheet]) -> Refusal? {
+  if sheets.any(sheet => not surface.area().contains(sheet.area)) { return :edge }
+  if sheets.any(sheet => sheet.area.covers(surface.hinge())) { return :hinge }
+  none
+}
+
+pub fn Desk.moves_until_bite(self) -> Int {
+  claim 1 <= result <= 3 and (@moves + result) % 3 == 0
+
+  moves_per_bite - @moves % moves_per_bite
+}
+
+pub fn Desk.outcome(self) -> Outcome {
+  spec is_mixed = any a in @sheets {
+    any b in @sheets { a.bundle == b.bundle and a.topic != b.topic }
+  }
+
+  spec is_gathered = every a in @sheets {
+    every b in @sheets {
+      if a.topic == b.topic and a.topic != :lunch { a.bundle == b.bundle }
+    }
+  }
+
+  claim (result == :spoiled) == is_mixed
+  claim (result == :finished) == (is_gathered and not is_mixed)
+
+  if @sheets.any(sheet => @is_spoiled(sheet.bundle)) { return :spoiled }
+  if @sheets.all(sheet => sheet.topic == :lunch or @is_gathered(sheet.topic)) { return :finished }
+  :playing
+}
+
+// Whether a bundle has sheets from more than one set.
+pub fn Desk.is_spoiled(self, bundle: Int) -> Bool {
+  first = @sheets.first_where(sheet => sheet.bundle == bundle) else return false
+  @sheets.any(sheet => sheet.bundle == bundle and sheet.topic != first.topic)
+}
+
+// Whether all of a set's sheets are in one bundle.
+pub fn Desk.is_gathered(self, topic: Topic) -> Bool {
+  first = @sheets.first_where(sheet => sheet.topic == topic) else return true
+  @sheets.all(sheet => sheet.topic != topic or sheet.bundle == first.bundle)
+}
+
+// Makes a move: slides the sheet at position `held` in the pile, with all that's stapled to it.
+// It fails with a Refusal if something is in the way, and then it isn't a move.
+pub fn Desk.after(self, held: Int, direction: Direction) -> Desk {
+  require 0 <= held < @sheets.size
+  claim if succeeds { result.moves == @moves + 1 and result.surface == @surface }
+
+  // The pile keeps its order. The held bundle moves one square, and every other sheet stays.
+  claim if succeeds {
+    result.sheets.size == @sheets.size and every i, sheet in @sheets {
+      area = if are_joined(@sheets, i, held) { sheet.area.step(direction) } else { sheet.area }
+      result.sheets[i].topic == sheet.topic and result.sheets[i].area == area
+    }
+  }
+
+  // Every third move ends in a bite, which joins just the bundles that then cover the jaws.
+  claim if succeeds {
+    every a in 0..@sheets.size {
+      every b in 0..@sheets.size {
+        is_bitten =
+          result.moves % 3 == 0 and is_caught(self, result, a) and is_caught(self, result, b)
+        are_joined(result.sheets, a, b) == (are_joined(@sheets, a, b) or is_bitten)
+      }
+    }
+  }
+
+  // Staples are for good: no move parts two joined sheets, or changes how one lies on the other.
+  claim if succeeds {
+    every a in 0..@sheets.size {
+      every b in 0..@sheets.size {
+        if are_joined(@sheets, a, b) {
+          are_joined(result.sheets, a, b) and offset(result, a, b) == offset(self, a, b)
+        }
+      }
+    }
+  }
+
+  // A move is only refused for a reason.
+  spec has_room = every sheet in @sheets {
+    area = sheet.area.step(direction)
+    if sheet.bundle == @sheets[held].bundle {
+      @surface.area().contains(area) and not area.covers(@surface.hinge())
+    }
+  }
+
+  claim succeeds == (@outcome() == :playing and has_room)
+
+  if @outcome() != :playing { fail Refusal.game_over }
+  moved = slid(@sheets, @sheets[held].bundle, direction)
+  if paper_refusal(@surface, moved) is some(refusal) { fail refusal }
+  sheets = if @moves_until_bite() == 1 { bitten(moved, @surface.jaws) } else { moved }
+  Desk { surface: @surface, sheets, moves: @moves + 1 }
+}
+
+// Whether a sheet, or one that was stapled to it before a move, is in the jaws after that move.
+spec fn is_caught(before: Desk, after: Desk, sheet: Int) -> Bool {
+  any other in 0..before.sheets.size {
+    are_joined(before.sheets, sheet, other) and after.sheets[other].area.covers(before.surface.jaws)
+  }
+}
+
+spec fn offset(desk: Desk, a: Int, b: Int) -> (Int, Int) {
+  (from, to) = (desk.sheets[a].area, desk.sheets[b].area)
+  (to.x - from.x, to.y - from.y)
+}
