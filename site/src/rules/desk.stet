@@ -1,4 +1,5 @@
 // A desk in the middle of a game, and the one way to change it, which is to slide a sheet.
+import ./clutter { Thing, are_apart, shoved }
 import ./grid { Area, Direction, Square }
 import ./pile { Sheet, Topic, are_joined, bitten, bundle_covers, slid }
 
@@ -12,13 +13,14 @@ pub fn Surface.area(self) -> Area { Area { x: 0, y: 0, width: @width, height: @h
 pub fn Surface.hinge(self) -> Square { @jaws.step(:up) }
 
 // Why a move can't be made.
-pub type Refusal = game_over | edge | hinge
+pub type Refusal = game_over | edge | hinge | mug_at_edge | against_stapler | against_paper
 
 pub type Outcome = playing | spoiled | finished
 
 pub type Desk {
   pub readonly surface: Surface,
   pub readonly sheets: List<Sheet>,
+  pub readonly things: List<Thing>,
   pub readonly moves: Int,
 }
   claim @moves >= 0
@@ -26,18 +28,41 @@ pub type Desk {
   claim every sheet in @sheets {
     @surface.area().contains(sheet.area) and not sheet.area.covers(@surface.hinge())
   }
+  // Nothing stands on paper, on the stapler or on another thing, and no mug leaves the desk.
+  claim every thing in @things { has_footing(@surface, @sheets, thing) }
+  claim every b in 0..@things.size {
+    every a in 0..b { @things[a].square != @things[b].square }
+  }
+
+spec fn has_footing(surface: Surface, sheets: [Sheet], thing: Thing) -> Bool {
+  (thing.kind == :eraser or surface.area().covers(thing.square))
+    and thing.square != surface.jaws
+    and thing.square != surface.hinge()
+    and every sheet in sheets { not sheet.area.covers(thing.square) }
+}
 
 // A desk of loose sheets, given from the bottom of the pile up. It's none if they don't fit.
-pub fn Desk.lay_out(surface: Surface, papers: [(Topic, Area)]) -> Desk? {
+pub fn Desk.lay_out(surface: Surface, papers: [(Topic, Area)], things: [Thing]) -> Desk? {
   sheets =
     List.filled_by(papers.size, i => Sheet { topic: papers[i].0, area: papers[i].1, bundle: i })
   if paper_refusal(surface, sheets) is not none { return none }
-  Desk { surface, sheets, moves: 0 }
+  if clutter_refusal(surface, sheets, things) is not none or not are_apart(things) { return none }
+  Desk { surface, sheets, things, moves: 0 }
 }
 
 fn paper_refusal(surface: Surface, sheets: [Sheet]) -> Refusal? {
   if sheets.any(sheet => not surface.area().contains(sheet.area)) { return :edge }
   if sheets.any(sheet => sheet.area.covers(surface.hinge())) { return :hinge }
+  none
+}
+
+fn clutter_refusal(surface: Surface, sheets: [Sheet], things: [Thing]) -> Refusal? {
+  for thing in things {
+    if thing.kind == :mug and not surface.area().covers(thing.square) { return :mug_at_edge }
+    if thing.square == surface.jaws or thing.square == surface.hinge() { return :against_stapler }
+    if sheets.any(sheet => sheet.area.covers(thing.square)) { return :against_paper }
+  }
+
   none
 }
 
@@ -122,13 +147,21 @@ pub fn Desk.after(self, held: Int, direction: Direction) -> Desk {
     }
   }
 
-  claim succeeds == (@outcome() == :playing and has_room)
+  spec pushed = shoved(@things, @sheets, @sheets[held].bundle, direction)
+  spec can_shove = every thing in pushed {
+    has_footing(@surface, slid(@sheets, @sheets[held].bundle, direction), thing)
+  }
+
+  claim succeeds == (@outcome() == :playing and has_room and can_shove)
+  claim if succeeds { result.things == pushed }
 
   if @outcome() != :playing { fail Refusal.game_over }
   moved = slid(@sheets, @sheets[held].bundle, direction)
   if paper_refusal(@surface, moved) is some(refusal) { fail refusal }
+  things = shoved(@things, @sheets, @sheets[held].bundle, direction)
+  if clutter_refusal(@surface, moved, things) is some(refusal) { fail refusal }
   sheets = if @moves_until_bite() == 1 { bitten(moved, @surface.jaws) } else { moved }
-  Desk { surface: @surface, sheets, moves: @moves + 1 }
+  Desk { surface: @surface, sheets, things, moves: @moves + 1 }
 }
 
 // Whether a sheet, or one that was stapled to it before a move, is in the jaws after that move.
