@@ -5,15 +5,16 @@ import ./pile { Sheet, Topic, are_joined, bitten, bundle_covers, slid }
 
 pub const moves_per_bite = 3
 
-// The parts of a desk that never move. Paper slides through the stapler's jaws, but not through
-// its hinge, which is the square above them.
+// The parts of a desk that never move.
 pub data Surface { width: Int, height: Int, jaws: Square }
 
 pub fn Surface.area(self) -> Area { Area { x: 0, y: 0, width: @width, height: @height } }
-pub fn Surface.hinge(self) -> Square { @jaws.step(:up) }
+
+// The stapler has a long arm, which reaches from the top edge to the jaws. Paper slides under it.
+pub fn Surface.stapler(self) -> Area { Area { x: @jaws.x, y: 0, width: 1, height: @jaws.y + 1 } }
 
 // Why a move can't be made.
-pub type Refusal = game_over | edge | hinge | mug_at_edge | against_stapler | against_paper
+pub type Refusal = game_over | edge | mug_at_edge | against_stapler | against_paper
 
 pub type Outcome = playing | spoiled | finished
 
@@ -24,10 +25,8 @@ pub type Desk {
   pub readonly moves: Int,
 }
   claim @moves >= 0
-  // No sheet hangs over the edge, or passes through the hinge.
-  claim every sheet in @sheets {
-    @surface.area().contains(sheet.area) and not sheet.area.covers(@surface.hinge())
-  }
+  // No sheet hangs over the edge.
+  claim every sheet in @sheets { @surface.area().contains(sheet.area) }
   // Nothing stands on paper, on the stapler or on another thing, and no mug leaves the desk.
   claim every thing in @things { has_footing(@surface, @sheets, thing) }
   claim every b in 0..@things.size {
@@ -36,8 +35,7 @@ pub type Desk {
 
 spec fn has_footing(surface: Surface, sheets: [Sheet], thing: Thing) -> Bool {
   (thing.kind == :eraser or surface.area().covers(thing.square))
-    and thing.square != surface.jaws
-    and thing.square != surface.hinge()
+    and not surface.stapler().covers(thing.square)
     and every sheet in sheets { not sheet.area.covers(thing.square) }
 }
 
@@ -45,21 +43,19 @@ spec fn has_footing(surface: Surface, sheets: [Sheet], thing: Thing) -> Bool {
 pub fn Desk.lay_out(surface: Surface, papers: [(Topic, Area)], things: [Thing]) -> Desk? {
   sheets =
     List.filled_by(papers.size, i => Sheet { topic: papers[i].0, area: papers[i].1, bundle: i })
-  if paper_refusal(surface, sheets) is not none { return none }
+  if not surface.holds(sheets) { return none }
   if clutter_refusal(surface, sheets, things) is not none or not are_apart(things) { return none }
   Desk { surface, sheets, things, moves: 0 }
 }
 
-fn paper_refusal(surface: Surface, sheets: [Sheet]) -> Refusal? {
-  if sheets.any(sheet => not surface.area().contains(sheet.area)) { return :edge }
-  if sheets.any(sheet => sheet.area.covers(surface.hinge())) { return :hinge }
-  none
+fn Surface.holds(self, sheets: [Sheet]) -> Bool {
+  sheets.all(sheet => @area().contains(sheet.area))
 }
 
 fn clutter_refusal(surface: Surface, sheets: [Sheet], things: [Thing]) -> Refusal? {
   for thing in things {
     if thing.kind == :mug and not surface.area().covers(thing.square) { return :mug_at_edge }
-    if thing.square == surface.jaws or thing.square == surface.hinge() { return :against_stapler }
+    if surface.stapler().covers(thing.square) { return :against_stapler }
     if sheets.any(sheet => sheet.area.covers(thing.square)) { return :against_paper }
   }
 
@@ -141,10 +137,7 @@ pub fn Desk.after(self, held: Int, direction: Direction) -> Desk {
 
   // A move is only refused for a reason.
   spec has_room = every sheet in @sheets {
-    area = sheet.area.step(direction)
-    if sheet.bundle == @sheets[held].bundle {
-      @surface.area().contains(area) and not area.covers(@surface.hinge())
-    }
+    if sheet.bundle == @sheets[held].bundle { @surface.area().contains(sheet.area.step(direction)) }
   }
 
   spec pushed = shoved(@things, @sheets, @sheets[held].bundle, direction)
@@ -157,7 +150,7 @@ pub fn Desk.after(self, held: Int, direction: Direction) -> Desk {
 
   if @outcome() != :playing { fail Refusal.game_over }
   moved = slid(@sheets, @sheets[held].bundle, direction)
-  if paper_refusal(@surface, moved) is some(refusal) { fail refusal }
+  if not @surface.holds(moved) { fail Refusal.edge }
   things = shoved(@things, @sheets, @sheets[held].bundle, direction)
   if clutter_refusal(@surface, moved, things) is some(refusal) { fail refusal }
   sheets = if @moves_until_bite() == 1 { bitten(moved, @surface.jaws) } else { moved }

@@ -1,4 +1,3 @@
-// The hinge is at (2, 0), and the jaws are at (2, 1).
 const surface = Surface { width: 5, height: 4, jaws: Square { x: 2, y: 1 } }
 
 fn page(topic: Topic, x: Int, y: Int) -> (Topic, Area) {
@@ -46,14 +45,13 @@ test "joined sheets move together, and stop when either meets the edge" {
   expect joined.after(0, :right) fails Refusal.edge
 }
 
-test "paper can't pass through the hinge" {
-  start = desk_of([page(:budget, 1, 1), page(:budget, 3, 0)])
-  expect start.after(0, :up) fails Refusal.hinge
-  expect start.after(1, :left) fails Refusal.hinge
+test "paper slides under the stapler's arm" {
+  start = desk_of([page(:budget, 0, 2), page(:budget, 3, 0)])
+  expect corners(play(start, [(1, :left), (1, :left), (1, :left)])) == [(0, 2), (0, 0)]
 }
 
 expect Desk.lay_out(surface, [page(:budget, 4, 0)], []) is none
-expect Desk.lay_out(surface, [page(:budget, 1, 0)], []) is none
+expect Desk.lay_out(surface, [page(:budget, 1, -1)], []) is none
 
 fn mug(x: Int, y: Int) -> Thing { Thing { kind: :mug, square: Square { x, y } } }
 fn eraser(x: Int, y: Int) -> Thing { Thing { kind: :eraser, square: Square { x, y } } }
