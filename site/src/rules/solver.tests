@@ -1,0 +1,67 @@
+import ./clutter { Thing }
+import ./desk { Surface }
+import ./grid { Area, Square }
+import ./pile { Sheet }
+
+const surface = Surface { width: 4, height: 3, jaws: Square { x: 1, y: 1 } }
+
+type Column = Int where 0 <= it <= 2
+type Row = Int where 0 <= it <= 1
+data Spot { x: Column, y: Row }
+
+fn page(topic: Topic, spot: Spot) -> (Topic, Area) {
+  (topic, Area { x: spot.x, y: spot.y, width: 2, height: 2 })
+}
+
+// The model tries every move from every desk, with no guessing and no fingerprints.
+fn fewest_moves_by_brute_force(start: Desk) -> Int? {
+  var waiting = Deque<Desk>(), seen = Set<(List<Sheet>, List<Thing>, Int)>()
+  waiting.push_back(start)
+  while waiting.pop_front() is some(desk) {
+    if desk.outcome() == :finished { return desk.moves }
+    for sheet in 0..desk.sheets.size {
+      for direction in Direction.all {
+        next = desk.after(sheet, direction) catch _ { continue }
+        if seen.add((next.sheets, next.things, next.moves % 3)) { waiting.push_back(next) }
+      }
+    }
+  }
+
+  none
+}
+
+fn expect_agreement(start: Desk) {
+  var search = Search(start)
+  match search.advance(1_000_000) {
+    :searching => panic("a desk this small can't take so long")
+    :hopeless => expect fewest_moves_by_brute_force(start) is none
+    :found(route) => {
+      var desk = start
+      for move in route { desk = desk.after(move.sheet, move.direction) }
+      expect desk.outcome() == :finished
+      expect fewest_moves_by_brute_force(start) == route.size
+    }
+  }
+}
+
+test "the route past a menu and a thing is as short as any" (spots: [Spot; 3], is_mug: Bool) {
+  papers = [page(:budget, spots[0]), page(:lunch, spots[1]), page(:budget, spots[2])]
+  thing = Thing { kind: if is_mug { :mug } else { :eraser }, square: Square { x: 2, y: 2 } }
+  start = Desk.lay_out(surface, papers, [thing])
+    else Desk.lay_out(surface, papers, [])
+    else panic("no room")
+  expect_agreement(start)
+}
+
+test "the route through two reports is as short as any" (spots: [Spot; 4]) {
+  papers = List.filled_by(4, i => page(if i % 2 == 0 { :budget } else { :pitch }, spots[i]))
+  expect_agreement(Desk.lay_out(surface, papers, []) else panic("no room"))
+}
+
+test "a desk is hopeless if the menu can never leave the jaws" {
+  menu = (Topic.lunch, Area { x: 0, y: 0, width: 3, height: 3 })
+  papers = [page(:budget, Spot { x: 2, y: 0 }), page(:budget, Spot { x: 2, y: 1 }), menu]
+  var search = Search(Desk.lay_out(surface, papers, []) else panic("no room"))
+  expect search.advance(1) == :searching
+  expect search.advance(1000) == :hopeless
+}
