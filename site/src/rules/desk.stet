@@ -68,6 +68,16 @@ pub fn Desk.moves_until_bite(self) -> Int {
   moves_per_bite - @moves % moves_per_bite
 }
 
+// The positions in the pile of the sheets that cover a square, from the bottom up.
+pub fn Desk.layers_at(self, square: Square) -> List<Int> {
+  var layers = List<Int>()
+  for i, sheet in @sheets {
+    if sheet.area.covers(square) { layers.push(i) }
+  }
+
+  layers
+}
+
 pub fn Desk.outcome(self) -> Outcome {
   spec is_mixed = any a in @sheets {
     any b in @sheets { a.bundle == b.bundle and a.topic != b.topic }
