@@ -1,0 +1,12 @@
+/* The picture is as wide as it can be without making the page scroll. */
+.board {
+  display: block;
+  width: min(100%, max(20rem, (100dvh - 11.5rem) * var(--aspect)));
+  margin-inline: auto;
+  user-select: none;
+}
+
+.underside { fill: #6d4523; }
+.wood { fill: #b27c47; }
+.leather { fill: #2c5a49; stroke: #1c3d31; stroke-width: 3; }
+.grid { stroke: #fff; stroke-width: 1.5; opacity: 0.13; }

@@ -1,0 +1,16 @@
+.sheet { transition: translate var(--slide); }
+.shadow { fill: #06150f; opacity: 0.35; }
+.page { fill: var(--paper); stroke: var(--ink); stroke-opacity: 0.55; stroke-width: 1.5; }
+.title { fill: var(--ink); font: 700 24px var(--font-heading); }
+
+.tint { fill: var(--ink); opacity: 0.24; }
+.slice { fill: var(--ink); opacity: 0.7; }
+.rule, .margin, .scribble, .trend, .dish, .gingham { fill: none; stroke: var(--ink); }
+.rule { stroke-width: 1.2; opacity: 0.2; }
+.margin { stroke: #d9534f; stroke-width: 1.5; opacity: 0.5; }
+.scribble { stroke-width: 2; stroke-linecap: round; opacity: 0.42; }
+.trend { stroke-width: 4; stroke-linecap: round; stroke-linejoin: round; opacity: 0.65; }
+.dish { stroke-width: 6; stroke-linecap: round; opacity: 0.28; }
+.gingham { stroke-width: 9; stroke-dasharray: 9; opacity: 0.6; }
+.cheese { fill: #ffd166; }
+.crust { fill: none; stroke: #cf8b3e; stroke-width: 10; stroke-linecap: round; }

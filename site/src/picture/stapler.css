@@ -1,0 +1,27 @@
+.base { fill: #1b2226; }
+.steel { fill: #aab3b8; }
+.shade { fill: #06150f; opacity: 0.28; }
+.shell, .lid { fill: #d2342c; }
+.hinge { fill: #a5231e; }
+.gleam { fill: none; stroke: #ff8d7e; stroke-width: 4; stroke-linecap: round; opacity: 0.8; }
+.throat { fill: #2a1213; stroke: #aab3b8; stroke-width: 4; }
+.fangs { fill: #f4f7f8; }
+.eye { fill: #fffdf6; }
+.pupil { fill: #23181a; }
+.lash { stroke: #6e1411; stroke-width: 3; stroke-linecap: round; }
+
+.jaws rect { fill: #d2342c; fill-opacity: 0.1; stroke: #e5463c; stroke-width: 4; stroke-dasharray: 11 8; }
+.jaws circle { fill: #23181a; stroke: #fff; stroke-width: 2.5; }
+.jaws text { fill: #fff; font: 700 26px var(--font-sans); text-anchor: middle; }
+
+/* As the count runs down, the head draws back, the mouth opens and the eyes widen. */
+.due-in-3 { --back: -72px; --gape: -9px; --lids: 2px; }
+.due-in-2 { --back: -86px; --gape: -2px; --lids: -2px; }
+.due-in-1 { --back: -104px; --gape: 12px; --lids: -7px; }
+.due-in-1 .jaws rect { fill-opacity: 0.25; stroke-dasharray: none; }
+.due-in-1 .jaws circle { fill: #c22a23; }
+
+.reach { translate: 0 var(--back); }
+.mouth { translate: 0 var(--gape); }
+.lid, .lash { translate: 0 var(--lids); }
+.reach, .mouth, .lid, .lash { transition: translate 0.25s ease-out; }
