@@ -1,13 +1,13 @@
 import site
+import ./commands
+import ./game
 import ./picture/board { Board }
-import ./rules/play { Play }
-import ./rules/week { week }
 
 const config = site.Config { base: "./" }
 
 view Page() {
-  <main>
+  <main on.keydown={commands.press(event)}>
     <h1>"The Bored Stapler"</h1>
-    <Board play={Play(week[0].start)}/>
+    <Board play={game.play} held={game.held}/>
   </main>
 }

@@ -1,4 +1,5 @@
 import test_tabs { css, open_tab }
+import ./helpers { drawn_at, press_all, sheet_at }
 
 with test_tabs
 
@@ -6,4 +7,31 @@ test "the first desk is drawn from the bottom of the pile up" {
   tab = open_tab("/")
   expect tab.texts(css(".sheet")) == ["Lunch menu", "Budget 2", "Budget 1"]
   expect tab.count(css(".mug")) == 1 and tab.texts(css(".jaws")) == ["3"]
+}
+
+test "the arrow keys slide the highlighted sheet, and the stapler counts down to its bite" {
+  tab = open_tab("/")
+  tab.press("right")
+  expect sheet_at(tab, "Budget 1") == "1,0" and drawn_at(tab, ".highlight") == "1,0"
+  expect tab.texts(css(".jaws")) == ["2"]
+  tab.press("right")
+  expect tab.texts(css(".jaws")) == ["1"] and tab.count(css(".staple")) == 0
+  tab.press("down")
+  expect sheet_at(tab, "Budget 1") == "2,1" and sheet_at(tab, "Budget 2") == "3,2"
+  expect tab.count(css(".staple")) == 1 and tab.count(css(".biting")) == 1
+}
+
+test "a move that's blocked doesn't count" {
+  tab = open_tab("/")
+  press_all(tab, "left up left")
+  expect sheet_at(tab, "Budget 1") == "0,0" and tab.texts(css(".jaws")) == ["3"]
+}
+
+test "S and W go round the pile, and the pile keeps its order" {
+  tab = open_tab("/")
+  press_all(tab, "s s up")
+  expect sheet_at(tab, "Lunch menu") == "0,2"
+  press_all(tab, "s w up")
+  expect sheet_at(tab, "Lunch menu") == "0,1"
+  expect tab.texts(css(".sheet")) == ["Lunch menu", "Budget 2", "Budget 1"]
 }

@@ -10,3 +10,7 @@
 .wood { fill: #b27c47; }
 .leather { fill: #2c5a49; stroke: #1c3d31; stroke-width: 3; }
 .grid { stroke: #fff; stroke-width: 1.5; opacity: 0.13; }
+
+.highlight { fill: none; stroke-linecap: round; transition: translate var(--slide); }
+.halo { stroke: #23181a; stroke-width: 10; }
+.line { stroke: #ffb627; stroke-width: 6; }

@@ -1,13 +1,14 @@
 // The whole picture: the desk, and everything on it.
-import ../rules/desk { Surface }
+import ../rules/desk { Desk, Surface }
 import ../rules/play { Play }
 import ../words { sheet_name }
-import ./paper { Paper }
+import ./outline { outline }
+import ./paper { HiddenEdge, Paper }
 import ./scale { side_margin, top_margin, unit }
 import ./stapler { Anvil, Stapler }
 import ./things { Clutter }
 
-pub view Board(play: Play) {
+pub view Board(play: Play, held: Int) {
   live surface = play.desk.surface
   live width = @surface.width * unit + 2 * side_margin
   live height = @surface.height * unit + top_margin + side_margin
@@ -22,12 +23,23 @@ pub view Board(play: Play) {
     <Desktop surface={@surface}/>
     <Anvil jaws={@surface.jaws}/>
     for i, sheet in play.desk.sheets key i {
-      <Paper sheet={sheet} position={i} name={sheet_name(play.desk, i)}/>
+      <Paper
+        sheet={sheet}
+        position={i}
+        name={sheet_name(play.desk, i)}
+        staples={play.staples.filter(staple => staple.sheet == i)}
+      />
     }
+    for i, sheet in play.desk.sheets key i { <HiddenEdge sheet={sheet} position={i}/> }
+    if play.desk.outcome() == :playing { <Highlight key={held} desk={play.desk} held={held}/> }
     for i, thing in play.desk.things key i {
       <Clutter thing={thing} has_fallen={not @surface.area().covers(thing.square)}/>
     }
-    <Stapler jaws={@surface.jaws} moves_until_bite={play.desk.moves_until_bite()}/>
+    <Stapler
+      jaws={@surface.jaws}
+      moves_until_bite={play.desk.moves_until_bite()}
+      is_biting={play.bite is not none}
+    />
   </svg>
 }
 
@@ -40,4 +52,14 @@ view Desktop(surface: Surface) {
   <rect class="leather" x="-3" y="-3" width={@width + 6} height={@height + 6} rx="6"/>
   for x in 1..surface.width { <path class="grid" d="M{x * unit} 0 V{@height}"/> }
   for y in 1..surface.height { <path class="grid" d="M0 {y * unit} H{@width}"/> }
+}
+
+view Highlight(desk: Desk, held: Int) {
+  live area = desk.sheets[held].area
+  live path = outline(desk, held)
+
+  <g class="highlight" style.translate="{@area.x * unit}px {@area.y * unit}px">
+    <path class="halo" d={@path}/>
+    <path class="line" d={@path}/>
+  </g>
 }

@@ -1,7 +1,13 @@
-.sheet { transition: translate var(--slide); }
+.sheet, .hidden-edge { transition: translate var(--slide); }
 .shadow { fill: #06150f; opacity: 0.35; }
 .page { fill: var(--paper); stroke: var(--ink); stroke-opacity: 0.55; stroke-width: 1.5; }
 .title { fill: var(--ink); font: 700 24px var(--font-heading); }
+.hidden-edge { fill: none; stroke: var(--ink); stroke-width: 2.5; stroke-dasharray: 7 7; opacity: 0.6; }
+
+.staple { stroke-linecap: round; animation: driven 0.28s step-end; }
+.dent { stroke: #30363a; stroke-width: 10; }
+.wire { stroke: #dfe5e8; stroke-width: 5; }
+@keyframes driven { from { opacity: 0; } }
 
 .tint { fill: var(--ink); opacity: 0.24; }
 .slice { fill: var(--ink); opacity: 0.7; }

@@ -1,12 +1,13 @@
 // One sheet of paper, with what's printed on it.
 import ../rules/pile { Sheet }
+import ../rules/play { Staple }
 import ./scale { unit }
 
 // Each sheet stops a little short of its squares, and by a different amount from its neighbors in
 // the pile, so that edges which line up can still be told apart.
-pub fn inset(position: Int) -> Int { 3 + position % 4 * 3 }
+fn inset(position: Int) -> Int { 3 + position % 4 * 3 }
 
-pub view Paper(sheet: Sheet, position: Int, name: Str) {
+pub view Paper(sheet: Sheet, position: Int, name: Str, staples: [Staple]) {
   live edge = inset(position)
   live width = sheet.area.width * unit - 2 * @edge
   live height = sheet.area.height * unit - 2 * @edge
@@ -26,6 +27,33 @@ pub view Paper(sheet: Sheet, position: Int, name: Str) {
       }
       <text class="title" x="16" y="36">{name}</text>
     </g>
+    for staple in staples { <Wire staple={staple}/> }
+  </g>
+}
+
+// Drawn over the whole pile, this shows where a sheet goes on underneath the others.
+pub view HiddenEdge(sheet: Sheet, position: Int) {
+  live edge = inset(position)
+
+  <rect
+    class="hidden-edge topic-{sheet.topic.name}"
+    style.translate="{sheet.area.x * unit}px {sheet.area.y * unit}px"
+    x={@edge}
+    y={@edge}
+    width={sheet.area.width * unit - 2 * @edge}
+    height={sheet.area.height * unit - 2 * @edge}
+    rx="4"
+  />
+}
+
+// Each staple lands a little differently, so that several in one square all show.
+view Wire(staple: Staple) {
+  live x = staple.dx * unit + unit / 2
+  live y = staple.dy * unit + unit / 2 + staple.move % 5 * 6 - 14
+
+  <g class="staple" transform="translate({@x} {@y}) rotate({staple.move * 11 % 50 - 45})">
+    <path class="dent" d="M-22 1 h44"/>
+    <path class="wire" d="M-21 0 h42"/>
   </g>
 }
 

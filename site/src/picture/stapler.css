@@ -25,3 +25,14 @@
 .mouth { translate: 0 var(--gape); }
 .lid, .lash { translate: 0 var(--lids); }
 .reach, .mouth, .lid, .lash { transition: translate 0.25s ease-out; }
+
+.biting .reach { animation: lunge 0.6s; }
+.biting .mouth { animation: snap 0.6s; }
+.biting :is(.lid, .lash) { animation: wince 0.6s; }
+@keyframes lunge {
+  0% { translate: 0 -104px; }
+  18% { translate: 0 -114px; animation-timing-function: ease-in; }
+  36%, 58% { translate: 0 6px; }
+}
+@keyframes snap { 0%, 28% { translate: 0 14px; } 38%, 60% { translate: 0 -22px; } }
+@keyframes wince { 0%, 25% { translate: 0 -12px; } 38%, 60% { translate: 0 10px; } }

@@ -12,11 +12,15 @@ pub view Anvil(jaws: Square) {
   </g>
 }
 
-// The head draws back as the count runs down.
-pub view Stapler(jaws: Square, moves_until_bite: Int) {
+// The head draws back as the count runs down, and lunges when it bites.
+pub view Stapler(jaws: Square, moves_until_bite: Int, is_biting: Bool) {
   live at = center(jaws)
 
-  <g class="stapler due-in-{moves_until_bite}" transform="translate({@at.0} {@at.1})">
+  <g
+    class="stapler due-in-{moves_until_bite}"
+    class.biting={is_biting}
+    transform="translate({@at.0} {@at.1})"
+  >
     <g class="jaws">
       <rect x="-44" y="-44" width="88" height="88" rx="14"/>
       <circle cx="38" cy="38" r="19"/>

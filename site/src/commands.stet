@@ -1,0 +1,26 @@
+// The keys. One list feeds both the page's key handler and its help.
+import widgets/shortcuts { Command }
+import ./game
+import ./rules/grid { Direction }
+
+pub type Action = slide(Direction) | next_sheet | previous_sheet
+
+pub const commands: List<Command<Action>> = [
+  Command { id: :slide(:up), label: "Slide up", keys: "up" },
+  Command { id: :slide(:down), label: "Slide down", keys: "down" },
+  Command { id: :slide(:left), label: "Slide left", keys: "left" },
+  Command { id: :slide(:right), label: "Slide right", keys: "right" },
+  Command { id: :next_sheet, label: "Pick the next sheet down", keys: "s" },
+  Command { id: :previous_sheet, label: "Pick the next sheet up", keys: "w" },
+]
+
+var listener = shortcuts.Listener()
+
+pub fn press(event: KeyEvent) {
+  chosen = @listener.press(event, commands) else return
+  match chosen {
+    :slide(direction) => game.slide(direction)
+    :next_sheet => game.hold((game.held - 1).floor_mod(game.desk.sheets.size))
+    :previous_sheet => game.hold((game.held + 1) % game.desk.sheets.size)
+  }
+}

@@ -1,0 +1,34 @@
+// The game that's being played, and everything that the player can do to it.
+import ./rules/desk { Refusal }
+import ./rules/grid { Direction }
+import ./rules/play { Play }
+import ./rules/week { week }
+
+pub var level = week[0]
+pub var play = Play(week[0].start)
+
+// The position in the pile of the sheet that the arrow keys slide.
+pub var held = week[0].start.sheets.size - 1
+
+// Why the latest try at a move failed, until something else happens.
+pub var refusal: Refusal? = none
+
+pub live desk = @play.desk
+pub live outcome = @desk.outcome()
+
+pub fn hold(sheet: Int) {
+  if not 0 <= sheet < @desk.sheets.size { return }
+  @held = sheet
+  @refusal = none
+}
+
+// Returns false if something was in the way.
+pub fn slide(direction: Direction) -> ignorable Bool {
+  @play = @play.after(@held, direction) catch why {
+    @refusal = why
+    return false
+  }
+
+  @refusal = none
+  true
+}

@@ -1,0 +1,17 @@
+import test_tabs { BrowserTab, css }
+
+// Presses each of the keys, which are separated by spaces.
+pub fn press_all(tab: BrowserTab, keys: Str) {
+  for key in keys.split(' ') { tab.press(key) }
+}
+
+// Where the picture puts the element that a selector finds, as "x,y" in squares.
+pub fn drawn_at(tab: BrowserTab, selector: Str, text: Str = "") -> Text {
+  target = if text.is_empty() { css(selector) } else { css(selector, text: text) }
+  style = tab.attribute(target, "style") else panic("{selector} has no style")
+  pixels = style.replace("translate:", "").replace("px", "").replace(";", "").trim()
+  squares = pixels.split(' ').list().map(it => (it.to_int() else panic("{style}")).floor_div(100))
+  "{squares[0]},{squares.get(1) else 0}"  // The browser leaves out a y of 0.
+}
+
+pub fn sheet_at(tab: BrowserTab, name: Str) -> Text { drawn_at(tab, ".sheet", text: name) }
