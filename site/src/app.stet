@@ -2,12 +2,21 @@ import site
 import ./commands
 import ./game
 import ./picture/board { Board }
+import ./picture/scale { picture_height, picture_width }
+import ./speech { Speech }
 
 const config = site.Config { base: "./" }
 
 view Page() {
-  <main on.keydown={commands.press(event)}>
-    <h1>"The Bored Stapler"</h1>
-    <Board play={game.play} held={game.held}/>
-  </main>
+  live aspect = F64(picture_width(game.desk.surface)) / F64(picture_height(game.desk.surface))
+
+  <div class="office" on.keydown={commands.press(event)}>
+    <header><h1>"The Bored Stapler"</h1></header>
+    <main>
+      <div class="stage" style.--aspect={@aspect}>
+        <Speech/>
+        <Board play={game.play} held={game.held}/>
+      </div>
+    </main>
+  </div>
 }

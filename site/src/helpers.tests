@@ -15,3 +15,6 @@ pub fn drawn_at(tab: BrowserTab, selector: Str, text: Str = "") -> Text {
 }
 
 pub fn sheet_at(tab: BrowserTab, name: Str) -> Text { drawn_at(tab, ".sheet", text: name) }
+
+// All that's in the stapler's speech bubble.
+pub fn said(tab: BrowserTab) -> Text { tab.texts(css(".speech p")).join("") }

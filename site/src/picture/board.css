@@ -1,10 +1,4 @@
-/* The picture is as wide as it can be without making the page scroll. */
-.board {
-  display: block;
-  width: min(100%, max(20rem, (100dvh - 11.5rem) * var(--aspect)));
-  margin-inline: auto;
-  user-select: none;
-}
+.board { display: block; width: 100%; user-select: none; }
 
 .underside { fill: #6d4523; }
 .wood { fill: #b27c47; }

@@ -4,21 +4,19 @@ import ../rules/play { Play }
 import ../words { sheet_name }
 import ./outline { outline }
 import ./paper { HiddenEdge, Paper }
-import ./scale { side_margin, top_margin, unit }
+import ./scale { picture_height, picture_width, side_margin, top_margin, unit }
+import ./stamp { Stamp }
 import ./stapler { Anvil, Stapler }
 import ./things { Clutter }
 
 pub view Board(play: Play, held: Int) {
   live surface = play.desk.surface
-  live width = @surface.width * unit + 2 * side_margin
-  live height = @surface.height * unit + top_margin + side_margin
 
   <svg
     class="board"
-    viewBox="{-side_margin} {-top_margin} {@width} {@height}"
+    viewBox="{-side_margin} {-top_margin} {picture_width(@surface)} {picture_height(@surface)}"
     role="img"
     aria-label="The desk"
-    style.--aspect={F64(@width) / F64(@height)}
   >
     <Desktop surface={@surface}/>
     <Anvil jaws={@surface.jaws}/>
@@ -40,6 +38,9 @@ pub view Board(play: Play, held: Int) {
       moves_until_bite={play.desk.moves_until_bite()}
       is_biting={play.bite is not none}
     />
+    if play.desk.outcome() != :playing {
+      <Stamp outcome={play.desk.outcome()} surface={@surface}/>
+    }
   </svg>
 }
 

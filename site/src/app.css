@@ -1,0 +1,9 @@
+.office { max-width: 78rem; margin-inline: auto; padding: 0.6rem 1.25rem 1rem; }
+
+header { display: flex; align-items: center; gap: 0.35rem; margin-bottom: 0.6rem; }
+h1 { margin: 0 auto 0 0; color: var(--primary-text); font-size: clamp(1.15rem, 5vw, 1.75rem); }
+
+main { display: flex; justify-content: center; align-items: start; gap: 1rem 2rem; }
+
+/* The desk is as wide as it can be without making the page scroll. */
+.stage { flex: 0 1 max(22rem, (100dvh - 9.6rem) * var(--aspect)); min-width: 0; }

@@ -1,0 +1,68 @@
+// What the stapler says. It's the game's only narrator, so each line has to tell the truth.
+import ./rules/desk { Desk, Refusal, moves_per_bite }
+import ./rules/level { Level }
+import ./rules/pile { Topic }
+import ./rules/play { Bite, Play }
+
+const small_talk: List<Text> = [
+  "Take your time. I'm paid by the bite.",
+  "I could have been a hole punch.",
+  "I used to work in Legal. Forty sheets at a go.",
+  "Is it five o'clock yet?",
+  "I don't read them, you know.",
+  "The paper clips say that I can't let things go.",
+  "Nobody has refilled me since March.",
+]
+
+pub table excuse(refusal: Refusal) -> Str {
+  :game_over       => "That's all for this desk."
+  :edge            => "That's the edge of the desk. It doesn't count as a move."
+  :mug_at_edge     => "That would put a mug on the floor. It doesn't count as a move."
+  :against_stapler => "Don't shove things at me. It doesn't count as a move."
+  :against_paper   => "Mugs and erasers can't be shoved onto paper. It doesn't count as a move."
+}
+
+pub fn remark(level: Level, play: Play) -> Text {
+  if play.bite is some(bite) { return bite_remark(play.desk, bite) }
+  bites = play.desk.moves / moves_per_bite
+  if bites == 0 { level.greeting } else { small_talk[(level.title.size + bites) % small_talk.size] }
+}
+
+fn bite_remark(desk: Desk, bite: Bite) -> Text {
+  match bite {
+    :empty => "Chomp. Nothing there. I bit anyway."
+    :one_sheet => "Chomp. One sheet, now firmly attached to itself."
+    :joined_again => "Chomp. Those were already stapled. Now they're more so."
+    :joined => joining_remark(desk, bitten_topics(desk)[0])
+  }
+}
+
+fn joining_remark(desk: Desk, topic: Topic) -> Text {
+  if topic == :lunch { return "Chomp. Two menus, together at last." }
+  if desk.is_gathered(topic) {
+    return "Chomp. That's all of the {topic.title}. Now get it out of my mouth."
+  }
+
+  "Chomp. That's some of the {topic.title}, and it's that shape for good."
+}
+
+// The sets that have a sheet in the jaws.
+fn bitten_topics(desk: Desk) -> List<Topic> {
+  layers = desk.layers_at(desk.surface.jaws)
+  Topic.all.filter(topic => layers.any(layer => desk.sheets[layer].topic == topic))
+}
+
+// Names what the latest bite has mixed up, for a desk that it has spoiled.
+pub fn damage(desk: Desk) -> Text {
+  names = bitten_topics(desk)
+    .map(topic => if topic == :lunch { "the lunch menu" } else { "the {topic.title}" })
+  "I've stapled {names[0]} to {names[1..].join(" and ")}."
+}
+
+pub fn verdict(level: Level, moves: Int) -> Text {
+  if moves <= level.par {
+    return "{moves} moves, and it can't be done in fewer. I almost felt something."
+  }
+
+  "{moves} moves. It can be done in {level.par}, not that I'm counting."
+}

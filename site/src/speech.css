@@ -1,0 +1,41 @@
+/* The bubble has room for its longest line, so the desk doesn't jump under a drag. */
+.speech {
+  --fill: var(--card);
+  --edge: light-dark(#3a2f28, #8b7d70);
+  position: relative;
+  display: flex;
+  align-items: center;
+  gap: 0.5rem 0.75rem;
+  min-height: 4.1rem;
+  margin-bottom: 0.8rem;
+  padding: 0.4rem 1rem;
+  border: 2px solid var(--edge);
+  border-radius: 1rem;
+  background: var(--fill);
+  font-size: 1.05rem;
+  line-height: 1.3;
+}
+
+.speech::after {
+  content: "";
+  position: absolute;
+  left: calc(var(--tail) - 8px);
+  bottom: -10px;
+  width: 16px;
+  height: 16px;
+  border: solid var(--edge);
+  border-width: 0 2px 2px 0;
+  background: var(--fill);
+  rotate: 45deg;
+}
+
+.spoiled { --fill: light-dark(#ffe3df, #4a1a17); --edge: light-dark(#b3241d, #ff8d7e); }
+.finished { --fill: light-dark(#e2f5e4, #17351f); --edge: light-dark(#23703a, #7fd197); }
+.words { flex: 1; }
+p { margin: 0; }
+strong { color: var(--edge); font-family: var(--font-heading); }
+
+@media (max-width: 34rem) {
+  .speech { flex-wrap: wrap; min-height: 4.9rem; font-size: 0.95rem; }
+  .words { flex-basis: 100%; }
+}

@@ -1,0 +1,32 @@
+// The bubble above the desk, in which the stapler comments and announces how a game has ended.
+import ./game
+import ./picture/scale { center, picture_width, side_margin }
+import ./remarks
+
+pub view Speech() {
+  live surface = game.desk.surface
+  live percent_across = (center(@surface.jaws).0 + side_margin) * 100 / picture_width(@surface)
+
+  <div class="speech {game.outcome.name}" style.--tail="{@percent_across}%">
+    <div class="words">
+      <p role="alert">
+        if game.outcome == :spoiled {
+          <strong>"Report spoiled. "</strong>
+          {remarks.damage(game.desk)}
+        }
+      </p>
+      <p role="status">
+        if game.outcome == :finished {
+          <strong>"All filed. "</strong>
+          {remarks.verdict(game.level, game.desk.moves)}
+        } else if game.outcome == :playing {
+          if game.refusal is some(why) {
+            {remarks.excuse(why)}
+          } else {
+            {remarks.remark(game.level, game.play)}
+          }
+        }
+      </p>
+    </div>
+  </div>
+}

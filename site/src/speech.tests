@@ -1,0 +1,37 @@
+import test_tabs { css, open_tab, role }
+import ./helpers { press_all, said, sheet_at }
+
+with test_tabs
+
+test "a spoiled report is announced by the bite that spoils it, and the game stops" {
+  tab = open_tab("/")
+  press_all(tab, "w up right")
+  expect said(tab).starts_with("I bite on every third move.") and tab.count(css(".stamp")) == 0
+  tab.press("right")
+  expect tab.texts(role(:alert)) == ["Report spoiled. I've stapled the Budget to the lunch menu."]
+  expect tab.texts(css(".stamp")) == ["SPOILED"]
+  tab.press("down")
+  expect sheet_at(tab, "Lunch menu") == "2,2"
+}
+
+test "a finish is measured against par" {
+  tab = open_tab("/")
+  press_all(tab, "right right down")
+  expect said(tab) == "All filed. 3 moves, and it can't be done in fewer. I almost felt something."
+  expect tab.texts(css(".stamp")) == ["FILED"]
+  tab.reload()
+  press_all(tab, "right left right")
+  expect said(tab) == "Chomp. One sheet, now firmly attached to itself."
+  press_all(tab, "right right down")
+  expect said(tab) == "All filed. 6 moves. It can be done in 3, not that I'm counting."
+}
+
+test "a refusal is explained, until the next move" {
+  tab = open_tab("/")
+  tab.press("left")
+  expect said(tab) == "That's the edge of the desk. It doesn't count as a move."
+  press_all(tab, "right right right right")
+  expect said(tab) == "That would put a mug on the floor. It doesn't count as a move."
+  tab.press("left")
+  expect not said(tab).contains("doesn't count")
+}
