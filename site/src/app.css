@@ -7,3 +7,21 @@ main { display: flex; justify-content: center; align-items: start; gap: 1rem 2re
 
 /* The desk is as wide as it can be without making the page scroll. */
 .stage { flex: 0 1 max(22rem, (100dvh - 9.6rem) * var(--aspect)); min-width: 0; }
+
+aside {
+  display: grid;
+  flex: 0 0 20rem;
+  gap: 0.8rem;
+  padding: 1rem;
+  border-radius: 1rem;
+  background: var(--card);
+  box-shadow: 0 1px 4px #0002;
+}
+
+h2 { margin: 0; font-size: 1.25rem; }
+
+@media (max-width: 46rem) {
+  .office { padding-inline: 0.5rem; }
+  main { flex-direction: column; align-items: stretch; gap: 0.6rem; }
+  .stage, aside { flex: none; }
+}

@@ -1,6 +1,9 @@
 import site
 import ./commands
 import ./game
+import ./panel/controls { Controls }
+import ./panel/layers { Layers }
+import ./panel/score { Reports, Score }
 import ./picture/board { Board }
 import ./picture/scale { picture_height, picture_width }
 import ./speech { Speech }
@@ -17,6 +20,13 @@ view Page() {
         <Speech/>
         <Board play={game.play} held={game.held}/>
       </div>
+      <aside aria-label="This desk">
+        <h2>{game.level.title}</h2>
+        <Score/>
+        <Controls/>
+        <Reports/>
+        <Layers/>
+      </aside>
     </main>
   </div>
 }

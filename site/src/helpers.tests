@@ -18,3 +18,8 @@ pub fn sheet_at(tab: BrowserTab, name: Str) -> Text { drawn_at(tab, ".sheet", te
 
 // All that's in the stapler's speech bubble.
 pub fn said(tab: BrowserTab) -> Text { tab.texts(css(".speech p")).join("") }
+
+pub fn figures(tab: BrowserTab) -> Text {
+  (names, values) = (tab.texts(css(".figures dt")), tab.texts(css(".figures dd")))
+  List.filled_by(names.size, i => "{names[i]} {values[i]}").join(", ")
+}

@@ -109,6 +109,16 @@ pub fn Desk.is_gathered(self, topic: Topic) -> Bool {
   @sheets.all(sheet => sheet.topic != topic or sheet.bundle == first.bundle)
 }
 
+// The sets on this desk that have to be assembled.
+pub fn Desk.reports(self) -> List<Topic> {
+  Topic.all.filter(topic => topic != :lunch and @sheets.any(sheet => sheet.topic == topic))
+}
+
+// How many bundles a set's sheets are spread over.
+pub fn Desk.pieces(self, topic: Topic) -> Int {
+  Set.of(@sheets.filter(sheet => sheet.topic == topic).map(sheet => sheet.bundle)).size
+}
+
 // Makes a move: slides the sheet at position `held` in the pile, with all that's stapled to it.
 // It fails with a Refusal if something is in the way, and then it isn't a move.
 pub fn Desk.after(self, held: Int, direction: Direction) -> Desk {
