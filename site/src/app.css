@@ -1,12 +1,17 @@
-.office { max-width: 78rem; margin-inline: auto; padding: 0.6rem 1.25rem 1rem; }
+/* The desk is as wide as it can be without making the page scroll. */
+.office {
+  --desk-width: clamp(22rem, (100dvh - 10rem) * var(--aspect), 60rem);
+  max-width: calc(var(--desk-width) + 24.5rem);
+  margin-inline: auto;
+  padding: 0.6rem 1.25rem 0.8rem;
+}
 
 header { display: flex; align-items: center; gap: 0.35rem; margin-bottom: 0.6rem; }
 h1 { margin: 0 auto 0 0; color: var(--primary-text); font-size: clamp(1.15rem, 5vw, 1.75rem); }
 
 main { display: flex; justify-content: center; align-items: start; gap: 1rem 2rem; }
 
-/* The desk is as wide as it can be without making the page scroll. */
-.stage { flex: 0 1 max(22rem, (100dvh - 9.6rem) * var(--aspect)); min-width: 0; }
+.stage { flex: 1; min-width: 0; }
 
 aside {
   display: grid;
@@ -18,7 +23,7 @@ aside {
   box-shadow: 0 1px 4px #0002;
 }
 
-h2 { margin: 0; font-size: 1.25rem; }
+h2 { margin: 0; font: 700 1.25rem var(--font-heading); }
 
 @media (max-width: 46rem) {
   .office { padding-inline: 0.5rem; }

@@ -13,10 +13,10 @@ const config = site.Config { base: "./" }
 view Page() {
   live aspect = F64(picture_width(game.desk.surface)) / F64(picture_height(game.desk.surface))
 
-  <div class="office" on.keydown={commands.press(event)}>
+  <div class="office" style.--aspect={@aspect} on.keydown={commands.press(event)}>
     <header><h1>"The Bored Stapler"</h1></header>
     <main>
-      <div class="stage" style.--aspect={@aspect}>
+      <div class="stage">
         <Speech/>
         <Board play={game.play} held={game.held}/>
       </div>

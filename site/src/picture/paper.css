@@ -1,6 +1,6 @@
 .sheet, .hidden-edge { transition: translate var(--slide); }
 .shadow { fill: #06150f; opacity: 0.35; }
-.page { fill: var(--paper); stroke: var(--ink); stroke-opacity: 0.55; stroke-width: 1.5; }
+.page { fill: var(--paper); stroke: var(--ink); stroke-width: 2.5; }
 .title { fill: var(--ink); font: 700 24px var(--font-heading); }
 .hidden-edge { fill: none; stroke: var(--ink); stroke-width: 2.5; stroke-dasharray: 7 7; opacity: 0.6; }
 

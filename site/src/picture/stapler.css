@@ -2,9 +2,9 @@
 .steel { fill: #aab3b8; }
 .shade { fill: #06150f; opacity: 0.28; }
 .shell, .lid { fill: #d2342c; }
-.hinge { fill: #a5231e; }
+.maker { fill: #ffd9d2; font: italic 700 17px var(--font-heading); opacity: 0.85; }
 .gleam { fill: none; stroke: #ff8d7e; stroke-width: 4; stroke-linecap: round; opacity: 0.8; }
-.throat { fill: #2a1213; stroke: #aab3b8; stroke-width: 4; }
+.throat { fill: #2a1213; }
 .fangs { fill: #f4f7f8; }
 .eye { fill: #fffdf6; }
 .pupil { fill: #23181a; }
@@ -15,8 +15,8 @@
 .jaws text { fill: #fff; font: 700 26px var(--font-sans); text-anchor: middle; }
 
 /* As the count runs down, the head draws back, the mouth opens and the eyes widen. */
-.due-in-3 { --back: -72px; --gape: -9px; --lids: 2px; }
-.due-in-2 { --back: -86px; --gape: -2px; --lids: -2px; }
+.due-in-3 { --back: -72px; --gape: -13px; --lids: 2px; }
+.due-in-2 { --back: -86px; --gape: -4px; --lids: -2px; }
 .due-in-1 { --back: -104px; --gape: 12px; --lids: -7px; }
 .due-in-1 .jaws rect { fill-opacity: 0.25; stroke-dasharray: none; }
 .due-in-1 .jaws circle { fill: #c22a23; }

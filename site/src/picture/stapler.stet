@@ -26,37 +26,40 @@ pub view Stapler(jaws: Square, moves_until_bite: Int, is_biting: Bool) {
       <circle cx="38" cy="38" r="19"/>
       <text x="38" y="47">{moves_until_bite}</text>
     </g>
-    <g class="reach">
-      <rect class="shade" x="-9" y={-@at.1 - unit * 2} width="30" height={@at.1 + unit * 2 - 111}/>
-      <rect class="shell" x="-15" y={-@at.1 - unit * 2} width="30" height={@at.1 + unit * 2}/>
-      <path class="gleam" d="M-6 {-@at.1 - unit * 2} V-118"/>
-      <Head/>
-    </g>
-    <g transform="translate(0 {-@at.1 - top_margin})">
-      <rect class="steel" x="-46" y="21" width="92" height="16" rx="6"/>
-      <rect class="hinge" x="-36" y="0" width="72" height="58" rx="14"/>
-    </g>
+    // The arm goes back into the hinge as it rises, so none of it shows behind the hinge.
+    <clipPath id="in-front-of-hinge">
+      <rect x={-unit} y={-@at.1 - 30} width={2 * unit} height={@at.1 + 2 * unit}/>
+    </clipPath>
+    <g clip-path="url(#in-front-of-hinge)"><g class="reach"><Arm/></g></g>
+    <g transform="translate(0 {-@at.1 - top_margin})"><Hinge/></g>
   </g>
 }
 
-const skull =
-  "M-15 -120 C-16 -85 -38 -75 -38 -35 V10 q0 9 9 9 h58 q9 0 9 -9 V-35 C38 -75 16 -85 15 -120 Z"
+view Hinge() {
+  <rect class="steel" x="-47" y="24" width="94" height="14" rx="5"/>
+  <rect class="base" x="-39" y="2" width="78" height="54" rx="12"/>
+  <path class="shell" d="M-27 58 V22 q0 -12 12 -12 h30 q12 0 12 12 V58 Z"/>
+  <path class="gleam" d="M-18 50 V24"/>
+}
 
-view Head() {
-  <path class="shade" d={skull} transform="translate(6 9)"/>
+const cap = "M-22 -300 L-35 -20 V2 q0 17 17 17 h36 q17 0 17 -17 V-20 L22 -300 Z"
+
+view Arm() {
+  <path class="shade" d={cap} transform="translate(10 9)"/>
   <g class="mouth">
-    <rect class="throat" x="-31" y="-16" width="62" height="56" rx="7"/>
-    <path class="fangs" d="M-22 4 h12 v18 l-6 12 l-6 -12 Z M10 4 h12 v18 l-6 12 l-6 -12 Z"/>
+    <path class="steel" d="M-26 -310 L-38 -20 V34 q0 8 8 8 h60 q8 0 8 -8 V-20 L26 -310 Z"/>
+    <rect class="throat" x="-31" y="-16" width="62" height="52" rx="4"/>
+    <path class="fangs" d="M-22 4 h11 v17 l-5.5 12 l-5.5 -12 Z M11 4 h11 v17 l-5.5 12 l-5.5 -12 Z"/>
   </g>
-  <path class="shell" d={skull}/>
-  <path class="gleam" d="M-6 -118 C-7 -80 -27 -70 -30 -38"/>
-  <rect class="steel" x="-9" y="-66" width="18" height="26" rx="4"/>
-  for x in [-17, 17] {
-    <g transform="translate({x} -9)">
-      <circle class="eye" r="13"/>
-      <circle class="pupil" cy="4" r="5.5"/>
-      <path class="lid" d="M-14.5 0 v-18 h29 v18 Z"/>
-      <path class="lash" d="M-13 0 h26"/>
-    </g>
-  }
+  <path class="shell" d={cap}/>
+  <path class="gleam" d="M-15 -300 L-26 -42"/>
+  <text class="maker" transform="translate(8 -38) rotate(-90)">"Ho-Hum 3"</text>
+  for x in [-16, 16] { <g transform="translate({x} -9)"><Eye/></g> }
+}
+
+view Eye() {
+  <circle class="eye" r="13"/>
+  <circle class="pupil" cy="4" r="5.5"/>
+  <path class="lid" d="M-14 0 v-22 h28 v22 Z"/>
+  <path class="lash" d="M-13 0 h26"/>
 }
