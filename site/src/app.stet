@@ -1,5 +1,6 @@
 import site
 import ./commands
+import ./dragging
 import ./game
 import ./panel/controls { Controls }
 import ./panel/layers { Layers }
@@ -18,7 +19,14 @@ view Page() {
     <main>
       <div class="stage">
         <Speech/>
-        <Board play={game.play} held={game.held}/>
+        <Board
+          play={game.play}
+          held={game.held}
+          on.pointerdown={dragging.grab(event)}
+          on.pointermove={dragging.pull(event)}
+          on.pointerup={dragging.release(event)}
+          on.pointercancel={dragging.let_go(event)}
+        />
       </div>
       <aside aria-label="This desk">
         <h2>{game.level.title}</h2>

@@ -10,6 +10,12 @@ pub var play = Play(week[0].start)
 // The position in the pile of the sheet that the arrow keys slide.
 pub var held = week[0].start.sheets.size - 1
 
+// Whether that sheet was picked by name, and not by pointing at the desk.
+pub var is_dug_out = false
+
+// This goes up with every change to the game.
+pub var version = 0
+
 // Why the latest try at a move failed, until something else happens.
 pub var refusal: Refusal? = none
 
@@ -17,9 +23,14 @@ pub live desk = @play.desk
 pub live outcome = @desk.outcome()
 
 pub fn hold(sheet: Int) {
-  if not 0 <= sheet < @desk.sheets.size { return }
   @held = sheet
-  @refusal = none
+  @is_dug_out = true
+  note_change()
+}
+
+pub fn touch(sheet: Int) {
+  hold(sheet)
+  @is_dug_out = false
 }
 
 // Returns false if something was in the way.
@@ -29,6 +40,11 @@ pub fn slide(direction: Direction) -> ignorable Bool {
     return false
   }
 
-  @refusal = none
+  note_change()
   true
+}
+
+fn note_change() {
+  @refusal = none
+  @version += 1
 }

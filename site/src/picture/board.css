@@ -1,4 +1,6 @@
-.board { display: block; width: 100%; user-select: none; }
+.board { display: block; width: 100%; user-select: none; touch-action: none; }
+.board > :global(:not(.sheet)) { pointer-events: none; }
+.board:active :global(.sheet) { cursor: grabbing; }
 
 .underside { fill: #6d4523; }
 .wood { fill: #b27c47; }

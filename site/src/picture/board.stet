@@ -9,7 +9,7 @@ import ./stamp { Stamp }
 import ./stapler { Anvil, Stapler }
 import ./things { Clutter }
 
-pub view Board(play: Play, held: Int) {
+pub view Board(play: Play, held: Int, ...svg) {
   live surface = play.desk.surface
 
   <svg
@@ -17,6 +17,7 @@ pub view Board(play: Play, held: Int) {
     viewBox="{-side_margin} {-top_margin} {picture_width(@surface)} {picture_height(@surface)}"
     role="img"
     aria-label="The desk"
+    ...
   >
     <Desktop surface={@surface}/>
     <Anvil jaws={@surface.jaws}/>

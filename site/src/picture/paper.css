@@ -1,4 +1,5 @@
 .sheet, .hidden-edge { transition: translate var(--slide); }
+.sheet { cursor: grab; }
 .shadow { fill: #06150f; opacity: 0.35; }
 .page { fill: var(--paper); stroke: var(--ink); stroke-width: 2.5; }
 .title { fill: var(--ink); font: 700 24px var(--font-heading); }

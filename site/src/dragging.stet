@@ -1,0 +1,64 @@
+// Dragging a sheet with a mouse or a finger. Each square that it crosses is a move.
+import ./game
+import ./picture/pull { Point, point_under, pulls }
+import ./rules/grid { Direction }
+import ./rules/pile { bundle_covers }
+
+// `anchor` is where the point that was grabbed now lies. `version` is the game's, as the drag last
+// left it, so that the drag can tell if a key or a button has changed the game since.
+data Grip { pointer: Int, anchor: Point, version: Int, has_pulled: Bool = false }
+
+var grip: Grip? = none
+
+// A second finger takes over from the first.
+pub fn grab(event: PointerEvent) {
+  if event.button != 0 { return }
+  anchor = point_under(event, game.desk.surface)
+  top = game.desk.layers_at(anchor.square()).last() else return
+
+  // A sheet that was picked from the list can be dragged out from under the others.
+  is_on_held = bundle_covers(game.desk.sheets, game.desk.sheets[game.held].bundle, anchor.square())
+  if not (game.is_dug_out and is_on_held) { game.touch(top) }
+  @grip = Grip { pointer: event.id, anchor, version: game.version }
+}
+
+pub fn pull(event: PointerEvent) {
+  pointer = point_under(event, game.desk.surface)
+  while grip_of(event) is some(grip) {
+    directions = pulls(grip.anchor, pointer)
+    if directions.is_empty() { return }
+    went = slide_first_that_fits(directions)
+    anchor = if went is some(direction) { grip.anchor.step(direction) } else { grip.anchor }
+    @grip = Grip { ..grip, anchor, version: game.version, has_pulled: true }
+    if went is none { return }
+
+    // What's held may just have changed shape, so the player gets to look before going on.
+    if game.play.bite == :joined { @grip = none }
+  }
+}
+
+fn slide_first_that_fits(directions: [Direction]) -> Direction? {
+  for direction in directions {
+    if game.slide(direction) { return direction }
+  }
+
+  none
+}
+
+// A tap picks the top sheet, even over one that was dug out.
+pub fn release(event: PointerEvent) {
+  if grip_of(event) is some(grip) and not grip.has_pulled {
+    if game.desk.layers_at(grip.anchor.square()).last() is some(top) { game.touch(top) }
+  }
+
+  let_go(event)
+}
+
+pub fn let_go(event: PointerEvent) {
+  if @grip?.pointer == event.id { @grip = none }
+}
+
+fn grip_of(event: PointerEvent) -> Grip? {
+  current = try @grip
+  if current.pointer == event.id and current.version == game.version { current } else { none }
+}

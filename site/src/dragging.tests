@@ -1,0 +1,86 @@
+import test_tabs { BrowserTab, css, open_blank_tab, open_tab }
+import ./helpers { figures, press_all, said, sheet_at }
+
+with test_tabs
+
+// x and y are in squares.
+fn point(tab: BrowserTab, x: F64, y: F64) { tab.point_at(css(".board"), x * 100.0, y * 100.0) }
+
+fn press_at(tab: BrowserTab, x: F64, y: F64) {
+  point(tab, x, y)
+  tab.pointer_down()
+}
+
+fn picked(tab: BrowserTab) -> List<Text> { tab.texts(css(".layers [aria-pressed=true] .name")) }
+
+test "a drag makes a move for each square, and none once it's let go" {
+  tab = open_tab("/")
+  press_at(tab, 0.5, 0.5)
+  point(tab, 2.5, 0.7)
+  expect sheet_at(tab, "Budget 1") == "2,0" and figures(tab).starts_with("Moves 2,")
+  tab.pointer_up()
+  point(tab, 2.5, 1.7)
+  expect figures(tab).starts_with("Moves 2,")
+}
+
+test "a shaky hand spends no moves" {
+  tab = open_tab("/")
+  press_at(tab, 0.9, 0.9)
+  for x in [1.1, 0.8, 1.4, 1.6, 1.4, 1.6, 1.4] { point(tab, x, 0.9) }
+  expect sheet_at(tab, "Budget 1") == "1,0" and figures(tab).starts_with("Moves 1,")
+}
+
+test "a sheet that's dragged against the edge slides along it" {
+  tab = open_tab("/")
+  press_at(tab, 1.5, 1.9)
+  point(tab, 2.3, 0.1)
+  expect sheet_at(tab, "Budget 1") == "1,0" and figures(tab).starts_with("Moves 1,")
+  expect said(tab).starts_with("That's the edge of the desk.")
+}
+
+test "dragging the bare desk moves nothing" {
+  tab = open_tab("/")
+  press_at(tab, 2.5, 0.5)
+  point(tab, 4.5, 0.5)
+  expect figures(tab).starts_with("Moves 0,")
+}
+
+test "a key that's pressed during a drag ends it" {
+  tab = open_tab("/")
+  press_at(tab, 0.5, 0.5)
+  tab.press("s")
+  point(tab, 1.5, 0.5)
+  expect figures(tab).starts_with("Moves 0,")
+}
+
+test "a drag takes the top sheet, unless one under it was picked from the list" {
+  tab = open_tab("/")
+  tab.click("Lunch menu")
+  press_all(tab, "right")
+  press_at(tab, 3.5, 3.5)
+  point(tab, 2.5, 3.5)
+  tab.pointer_up()
+  expect sheet_at(tab, "Lunch menu") == "0,3" and sheet_at(tab, "Budget 2") == "3,2"
+
+  tab.press("right")
+  press_at(tab, 3.5, 3.5)
+  tab.pointer_up()
+  expect picked(tab) == ["Budget 2"]
+  press_at(tab, 1.5, 3.5)
+  tab.pointer_up()
+  expect picked(tab) == ["Lunch menu"]
+  press_at(tab, 3.5, 3.5)
+  point(tab, 4.5, 3.5)
+  expect sheet_at(tab, "Budget 2") == "4,2" and sheet_at(tab, "Lunch menu") == "1,3"
+}
+
+test "a finger drags, until the browser cancels the touch" {
+  tab = open_blank_tab()
+  tab.add_touch_screen()
+  tab.visit("/")
+  tab.finger_down(css(".board"), 50, 50)
+  tab.finger_move(css(".board"), 150, 50)
+  tab.cancel_touch()
+  point(tab, 2.5, 0.5)
+  expect sheet_at(tab, "Budget 1") == "1,0"
+}
