@@ -1,4 +1,5 @@
 import site
+import widgets/tooltips { Tooltips }
 import ./commands
 import ./dragging
 import ./game
@@ -22,6 +23,7 @@ view Page() {
         <Board
           play={game.play}
           held={game.held}
+          is_biting={game.has_just_bitten}
           on.pointerdown={dragging.grab(event)}
           on.pointermove={dragging.pull(event)}
           on.pointerup={dragging.release(event)}
@@ -36,5 +38,6 @@ view Page() {
         <Layers/>
       </aside>
     </main>
+    <Tooltips/>
   </div>
 }

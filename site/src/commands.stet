@@ -3,7 +3,7 @@ import widgets/shortcuts { Command }
 import ./game
 import ./rules/grid { Direction }
 
-pub type Action = slide(Direction) | next_sheet | previous_sheet
+pub type Action = slide(Direction) | next_sheet | previous_sheet | undo | redo | restart_desk
 
 pub const commands: List<Command<Action>> = [
   Command { id: :slide(:up), label: "Slide up", keys: "up" },
@@ -12,15 +12,27 @@ pub const commands: List<Command<Action>> = [
   Command { id: :slide(:right), label: "Slide right", keys: "right" },
   Command { id: :next_sheet, label: "Pick the next sheet down", keys: "s" },
   Command { id: :previous_sheet, label: "Pick the next sheet up", keys: "w" },
+  Command { id: :undo, label: "Undo", keys: "z" },
+  Command { id: :redo, label: "Redo", keys: "y" },
+  Command { id: :restart_desk, label: "Restart", keys: "r" },
+]
+
+// People try these without being told, so the help leaves them out.
+const habits: List<Command<Action>> = [
+  Command { id: :undo, label: "Undo", keys: "mod+z" },
+  Command { id: :redo, label: "Redo", keys: "mod+shift+z" },
 ]
 
 var listener = shortcuts.Listener()
 
 pub fn press(event: KeyEvent) {
-  chosen = @listener.press(event, commands) else return
+  chosen = @listener.press(event, commands + habits) else return
   match chosen {
     :slide(direction) => game.slide(direction)
     :next_sheet => game.hold((game.held - 1).floor_mod(game.desk.sheets.size))
     :previous_sheet => game.hold((game.held + 1) % game.desk.sheets.size)
+    :undo => game.undo()
+    :redo => game.redo()
+    :restart_desk => game.restart_desk()
   }
 }

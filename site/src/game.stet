@@ -1,4 +1,5 @@
 // The game that's being played, and everything that the player can do to it.
+import extra/undo { History }
 import ./rules/desk { Refusal }
 import ./rules/grid { Direction }
 import ./rules/play { Play }
@@ -19,6 +20,13 @@ pub var version = 0
 // Why the latest try at a move failed, until something else happens.
 pub var refusal: Refusal? = none
 
+// Whether the latest change was a move that ended in a bite. Undoing back to a bite isn't one.
+pub var has_just_bitten = false
+
+var history = History<Play>.new()
+
+pub live can_undo = @history.can_undo()
+pub live can_redo = @history.can_redo()
 pub live desk = @play.desk
 pub live outcome = @desk.outcome()
 
@@ -35,13 +43,35 @@ pub fn touch(sheet: Int) {
 
 // Returns false if something was in the way.
 pub fn slide(direction: Direction) -> ignorable Bool {
-  @play = @play.after(@held, direction) catch why {
+  next = @play.after(@held, direction) catch why {
     @refusal = why
     return false
   }
 
+  @history.record(@play)
+  @play = next
+  @has_just_bitten = next.bite is not none
   note_change()
   true
+}
+
+pub fn undo() {
+  if @history.undo(edit @play) { note_jump() }
+}
+
+pub fn redo() {
+  if @history.redo(edit @play) { note_jump() }
+}
+
+// This can be undone too, in case it was pressed by mistake.
+pub fn restart_desk() {
+  @history.change(edit @play, it => it = Play(@level.start))
+  note_jump()
+}
+
+fn note_jump() {
+  @has_just_bitten = false
+  note_change()
 }
 
 fn note_change() {

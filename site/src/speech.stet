@@ -28,5 +28,8 @@ pub view Speech() {
         }
       </p>
     </div>
+    if game.outcome == :spoiled {
+      <button class="primary" on.click={game.undo()}>"Take it back"</button>
+    }
   </div>
 }

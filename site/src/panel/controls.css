@@ -7,3 +7,6 @@ button { touch-action: manipulation; }
 .left { grid-area: left; --turn: -90deg; }
 .right { grid-area: right; --turn: 90deg; }
 .arrows :global(svg) { rotate: var(--turn); }
+
+.actions { display: grid; grid-template-columns: 1fr 1fr; gap: 0.25rem; }
+.actions button { padding-inline: 0.5rem; }

@@ -5,17 +5,47 @@ import ../rules/grid { Direction }
 
 pub view Controls() {
   <div class="controls">
-    <div class="arrows" role="group" aria-label="Slide the picked sheet">
-      for direction in Direction.all {
-        <button
-          class="icon {direction.name}"
-          aria-label="Slide {direction.name}"
-          disabled={game.outcome != :playing}
-          on.click={game.slide(direction)}
-        >
-          <Icon name={icons.arrow_up}/>
-        </button>
-      }
+    <Arrows/>
+    <div class="actions">
+      <button
+        data-tip="Take back a move"
+        data-tip-keys="Z"
+        disabled={not game.can_undo}
+        on.click={game.undo()}
+      >
+        <Icon name={icons.undo_2}/>"Undo"
+      </button>
+      <button
+        data-tip="Make it again"
+        data-tip-keys="Y"
+        disabled={not game.can_redo}
+        on.click={game.redo()}
+      >
+        <Icon name={icons.redo_2}/>"Redo"
+      </button>
+      <button
+        data-tip="Put everything back"
+        data-tip-keys="R"
+        disabled={game.desk.moves == 0}
+        on.click={game.restart_desk()}
+      >
+        <Icon name={icons.rotate_ccw}/>"Restart"
+      </button>
     </div>
+  </div>
+}
+
+view Arrows() {
+  <div class="arrows" role="group" aria-label="Slide the picked sheet">
+    for direction in Direction.all {
+      <button
+        class="icon {direction.name}"
+        aria-label="Slide {direction.name}"
+        disabled={game.outcome != :playing}
+        on.click={game.slide(direction)}
+      >
+        <Icon name={icons.arrow_up}/>
+      </button>
+    }
   </div>
 }

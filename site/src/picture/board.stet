@@ -9,7 +9,7 @@ import ./stamp { Stamp }
 import ./stapler { Anvil, Stapler }
 import ./things { Clutter }
 
-pub view Board(play: Play, held: Int, ...svg) {
+pub view Board(play: Play, held: Int, is_biting: Bool, ...svg) {
   live surface = play.desk.surface
 
   <svg
@@ -37,7 +37,7 @@ pub view Board(play: Play, held: Int, ...svg) {
     <Stapler
       jaws={@surface.jaws}
       moves_until_bite={play.desk.moves_until_bite()}
-      is_biting={play.bite is not none}
+      is_biting={is_biting}
     />
     if play.desk.outcome() != :playing {
       <Stamp outcome={play.desk.outcome()} surface={@surface}/>
