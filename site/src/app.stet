@@ -9,6 +9,7 @@ import ./panel/score { Reports, Score }
 import ./picture/board { Board }
 import ./picture/scale { picture_height, picture_width }
 import ./speech { Speech }
+import ./words { day_of }
 
 const config = site.Config { base: "./" }
 
@@ -16,11 +17,13 @@ view Page() {
   live aspect = F64(picture_width(game.desk.surface)) / F64(picture_height(game.desk.surface))
 
   <div class="office" style.--aspect={@aspect} on.keydown={commands.press(event)}>
+    <title>"{game.level.title} · The Bored Stapler"</title>
     <header><h1>"The Bored Stapler"</h1></header>
     <main>
       <div class="stage">
         <Speech/>
         <Board
+          key={game.number}
           play={game.play}
           held={game.held}
           is_biting={game.has_just_bitten}
@@ -31,7 +34,10 @@ view Page() {
         />
       </div>
       <aside aria-label="This desk">
-        <h2>{game.level.title}</h2>
+        <hgroup>
+          <p>"{day_of(game.number)}, desk {game.number}"</p>
+          <h2>{game.level.title}</h2>
+        </hgroup>
         <Score/>
         <Controls/>
         <Reports/>

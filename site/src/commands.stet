@@ -3,7 +3,14 @@ import widgets/shortcuts { Command }
 import ./game
 import ./rules/grid { Direction }
 
-pub type Action = slide(Direction) | next_sheet | previous_sheet | undo | redo | restart_desk
+pub type Action =
+  | slide(Direction)
+  | next_sheet
+  | previous_sheet
+  | undo
+  | redo
+  | restart_desk
+  | next_desk
 
 pub const commands: List<Command<Action>> = [
   Command { id: :slide(:up), label: "Slide up", keys: "up" },
@@ -15,6 +22,7 @@ pub const commands: List<Command<Action>> = [
   Command { id: :undo, label: "Undo", keys: "z" },
   Command { id: :redo, label: "Redo", keys: "y" },
   Command { id: :restart_desk, label: "Restart", keys: "r" },
+  Command { id: :next_desk, label: "Next desk, once this one is filed", keys: "n" },
 ]
 
 // People try these without being told, so the help leaves them out.
@@ -34,5 +42,6 @@ pub fn press(event: KeyEvent) {
     :undo => game.undo()
     :redo => game.redo()
     :restart_desk => game.restart_desk()
+    :next_desk => game.go_to_next_desk()
   }
 }

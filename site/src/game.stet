@@ -1,15 +1,26 @@
 // The game that's being played, and everything that the player can do to it.
+import router
 import extra/undo { History }
+import ./progress
 import ./rules/desk { Refusal }
 import ./rules/grid { Direction }
 import ./rules/play { Play }
 import ./rules/week { week }
 
-pub var level = week[0]
-pub var play = Play(week[0].start)
+// The address says which desk is open, so that Back works and a desk can be sent to a friend.
+live addressed = desk_number(router.query("desk"))
+
+fn desk_number(query: Str?) -> Int? {
+  wanted = try (try query).to_int()
+  if 1 <= wanted <= week.size { wanted } else { none }
+}
+
+pub var number = @addressed else min(progress.record.first_unfinished(), week.size)
+pub var level = week[@number - 1]
+pub var play = Play(@level.start)
 
 // The position in the pile of the sheet that the arrow keys slide.
-pub var held = week[0].start.sheets.size - 1
+pub var held = @level.start.sheets.size - 1
 
 // Whether that sheet was picked by name, and not by pointing at the desk.
 pub var is_dug_out = false
@@ -29,6 +40,26 @@ pub live can_undo = @history.can_undo()
 pub live can_redo = @history.can_redo()
 pub live desk = @play.desk
 pub live outcome = @desk.outcome()
+
+task follow_address {
+  restart on @addressed
+
+  wanted = @addressed else return router.replace("?desk={@number}")
+  if wanted != @number { open(wanted) }
+}
+
+fn open(wanted: Int) {
+  @number = wanted
+  @level = week[wanted - 1]
+  @play = Play(@level.start)
+  @history.clear()
+  touch(@level.start.sheets.size - 1)
+  note_jump()
+}
+
+pub fn go_to_next_desk() {
+  if @outcome == :finished and @number < week.size { router.push("?desk={@number + 1}") }
+}
 
 pub fn hold(sheet: Int) {
   @held = sheet
@@ -51,6 +82,7 @@ pub fn slide(direction: Direction) -> ignorable Bool {
   @history.record(@play)
   @play = next
   @has_just_bitten = next.bite is not none
+  if @outcome == :finished { progress.note_finish(@number, @desk.moves) }
   note_change()
   true
 }

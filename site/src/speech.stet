@@ -2,6 +2,7 @@
 import ./game
 import ./picture/scale { center, picture_width, side_margin }
 import ./remarks
+import ./stars { StarRow }
 
 pub view Speech() {
   live surface = game.desk.surface
@@ -30,6 +31,9 @@ pub view Speech() {
     </div>
     if game.outcome == :spoiled {
       <button class="primary" on.click={game.undo()}>"Take it back"</button>
+    } else if game.outcome == :finished {
+      <StarRow earned={game.level.stars_for(game.desk.moves)}/>
+      <button class="primary" on.click={game.go_to_next_desk()}>"Next desk"</button>
     }
   </div>
 }

@@ -7,3 +7,8 @@ pub fn sheet_name(desk: Desk, position: Int) -> Text {
   if desk.sheets.count(sheet => sheet.topic == topic) == 1 { return topic.title }
   "{topic.title} {desk.sheets[position..].count(sheet => sheet.topic == topic)}"
 }
+
+pub const days = ["Monday", "Tuesday", "Wednesday", "Thursday", "Friday"]
+pub const desks_per_day = 3
+
+pub fn day_of(desk: Int) -> Str { days[(desk - 1) / desks_per_day] }

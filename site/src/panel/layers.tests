@@ -20,7 +20,7 @@ test "a sheet that's picked from the list is the one that the buttons slide" {
   tab.click("Slide up")
   tab.click("Slide right")
   expect sheet_at(tab, "Lunch menu") == "1,2" and sheet_at(tab, "Budget 1") == "0,0"
-  expect figures(tab) == "Moves 2, Par 3, Bite in 1"
+  expect figures(tab) == "Moves 2, Par 3, Best –, Bite in 1"
   tab.click("Slide right")
   expect tab.texts(css(".reports li")) == ["Budget: spoiled"] and tab.is_disabled("Slide left")
 }

@@ -1,6 +1,7 @@
 // How the game stands: the moves so far, and how far along each report is.
 import icons { Icon }
 import ../game
+import ../progress
 import ../rules/desk { Desk }
 import ../rules/pile { Topic }
 
@@ -8,6 +9,10 @@ pub view Score() {
   <dl class="figures">
     <div><dt>"Moves"</dt><dd>{game.desk.moves}</dd></div>
     <div><dt>"Par"</dt><dd>{game.level.par}</dd></div>
+    <div>
+      <dt>"Best"</dt>
+      <dd>{progress.record.best_on(game.number).map(moves => "{moves}") else "–"}</dd>
+    </div>
     <div class.urgent={game.outcome == :playing and game.desk.moves_until_bite() == 1}>
       <dt>"Bite in"</dt>
       <dd>

@@ -1,0 +1,50 @@
+import test_tabs { css, open_tab }
+import ./helpers { figures, press_all }
+
+with test_tabs
+
+test "the best score only gets better, and outlasts a reload" {
+  tab = open_tab("/")
+  press_all(tab, "right left right left right left right right down")
+  expect figures(tab) == "Moves 9, Par 3, Best 9, Bite in –"
+  expect tab.attribute(css(".speech .stars"), "aria-label") == "1 of 3 stars"
+  press_all(tab, "r right right down")
+  expect tab.count(css(".speech .earned")) == 3
+  press_all(tab, "r right left down up right right left right down")
+  expect figures(tab).starts_with("Moves 9, Par 3, Best 3,")
+  tab.reload()
+  expect figures(tab) == "Moves 0, Par 3, Best 3, Bite in 3"
+}
+
+test "a spoiled desk scores nothing, and doesn't lead on" {
+  tab = open_tab("/")
+  press_all(tab, "w up right right n")
+  expect figures(tab) == "Moves 3, Par 3, Best –, Bite in –" and tab.address() == "/?desk=1"
+}
+
+test "the next desk starts afresh, and Back returns to the one before" {
+  tab = open_tab("/")
+  press_all(tab, "right right down")
+  tab.click("Next desk")
+  expect tab.address() == "/?desk=2" and tab.title() == "Out to lunch · The Bored Stapler"
+  expect figures(tab) == "Moves 0, Par 6, Best –, Bite in 3" and tab.is_disabled("Undo")
+  tab.back()
+  expect tab.texts(css("h2")) == ["First day"]
+}
+
+test "a visit begins at the first desk that isn't finished, unless its address names one" {
+  first = open_tab("/")
+  press_all(first, "right right down")
+  tab = open_tab(each("/", "/?desk=0", "/?desk=-4", "/?desk=lunch"))
+  expect tab.address() == "/?desk=2"
+  tab.visit("/?desk=7")
+  expect tab.texts(css("hgroup p")) == ["Wednesday, desk 7"]
+}
+
+test "saved scores that can't be read don't stop the game" {
+  tab = open_tab("/")
+  tab.store(:local, "best-scores", "[oops")
+  tab.reload()
+  press_all(tab, "right right down")
+  expect figures(tab).starts_with("Moves 3, Par 3, Best 3,")
+}
