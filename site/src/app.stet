@@ -3,6 +3,7 @@ import widgets/tooltips { Tooltips }
 import ./commands
 import ./dragging
 import ./game
+import ./hints
 import ./panel/controls { Controls }
 import ./panel/layers { Layers }
 import ./panel/score { Reports, Score }
@@ -26,6 +27,7 @@ view Page() {
           key={game.number}
           play={game.play}
           held={game.held}
+          hint={hints.arrow}
           is_biting={game.has_just_bitten}
           on.pointerdown={dragging.grab(event)}
           on.pointermove={dragging.pull(event)}

@@ -1,6 +1,7 @@
 // The keys. One list feeds both the page's key handler and its help.
 import widgets/shortcuts { Command }
 import ./game
+import ./hints
 import ./rules/grid { Direction }
 
 pub type Action =
@@ -10,6 +11,7 @@ pub type Action =
   | undo
   | redo
   | restart_desk
+  | hint
   | next_desk
 
 pub const commands: List<Command<Action>> = [
@@ -22,6 +24,7 @@ pub const commands: List<Command<Action>> = [
   Command { id: :undo, label: "Undo", keys: "z" },
   Command { id: :redo, label: "Redo", keys: "y" },
   Command { id: :restart_desk, label: "Restart", keys: "r" },
+  Command { id: :hint, label: "Hint", keys: "h" },
   Command { id: :next_desk, label: "Next desk, once this one is filed", keys: "n" },
 ]
 
@@ -42,6 +45,7 @@ pub fn press(event: KeyEvent) {
     :undo => game.undo()
     :redo => game.redo()
     :restart_desk => game.restart_desk()
+    :hint => hints.ask()
     :next_desk => game.go_to_next_desk()
   }
 }

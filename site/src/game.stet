@@ -106,7 +106,9 @@ fn note_jump() {
   note_change()
 }
 
+pub fn forget_refusal() { @refusal = none }
+
 fn note_change() {
-  @refusal = none
+  forget_refusal()
   @version += 1
 }

@@ -3,6 +3,8 @@ import ./rules/desk { Desk, Refusal, moves_per_bite }
 import ./rules/level { Level }
 import ./rules/pile { Topic }
 import ./rules/play { Bite, Play }
+import ./rules/solver { Move }
+import ./words { sheet_name }
 
 const small_talk: List<Text> = [
   "Take your time. I'm paid by the bite.",
@@ -65,4 +67,20 @@ pub fn verdict(level: Level, moves: Int) -> Text {
   }
 
   "{moves} moves. It can be done in {level.par}, not that I'm counting."
+}
+
+pub type Advice = thinking | route(List<Move>) | hopeless | stumped
+
+pub fn advise(level: Level, desk: Desk, advice: Advice) -> Text {
+  match advice {
+    :thinking => "Hang on. I'm thinking, which isn't in my job description."
+    :hopeless => "It can't be finished from here. I checked. Undo a few moves."
+    :stumped => "I can't see a way from here, and I've lost interest. Undo a few moves."
+    :route(moves) => {
+      over_par = desk.moves + moves.size - level.par
+      outlook = if over_par > 0 { "which is {over_par} over par" } else { "which makes par" }
+      "Slide {sheet_name(desk, moves[0].sheet)} {moves[0].direction.name}, if you must. "
+        + "There's a finish in {moves.size.with_noun("move", "moves")}, {outlook}."
+    }
+  }
 }

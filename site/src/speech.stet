@@ -1,8 +1,17 @@
 // The bubble above the desk, in which the stapler comments and announces how a game has ended.
 import ./game
+import ./hints
 import ./picture/scale { center, picture_width, side_margin }
 import ./remarks
 import ./stars { StarRow }
+
+live comment: Text = if game.refusal is some(why) {
+  remarks.excuse(why)
+} else if hints.advice is some(advice) {
+  remarks.advise(game.level, game.desk, advice)
+} else {
+  remarks.remark(game.level, game.play)
+}
 
 pub view Speech() {
   live surface = game.desk.surface
@@ -21,11 +30,7 @@ pub view Speech() {
           <strong>"All filed. "</strong>
           {remarks.verdict(game.level, game.desk.moves)}
         } else if game.outcome == :playing {
-          if game.refusal is some(why) {
-            {remarks.excuse(why)}
-          } else {
-            {remarks.remark(game.level, game.play)}
-          }
+          {@comment}
         }
       </p>
     </div>

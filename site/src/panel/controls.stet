@@ -1,6 +1,7 @@
 // Buttons for all that can be done to a game.
 import icons { Icon }
 import ../game
+import ../hints
 import ../rules/grid { Direction }
 
 pub view Controls() {
@@ -30,6 +31,14 @@ pub view Controls() {
         on.click={game.restart_desk()}
       >
         <Icon name={icons.rotate_ccw}/>"Restart"
+      </button>
+      <button
+        data-tip="Ask for the best next move"
+        data-tip-keys="H"
+        disabled={game.outcome != :playing}
+        on.click={hints.ask()}
+      >
+        <Icon name={icons.lightbulb}/>"Hint"
       </button>
     </div>
   </div>

@@ -10,3 +10,16 @@
 .highlight { fill: none; stroke-linecap: round; transition: translate var(--slide); }
 .halo { stroke: #23181a; stroke-width: 10; }
 .line { stroke: #ffb627; stroke-width: 6; }
+
+.arrow path {
+  fill: #ffb627;
+  stroke: #23181a;
+  stroke-width: 4;
+  stroke-linejoin: round;
+  animation: beckon 0.5s ease-in-out infinite alternate;
+}
+
+.arrow.right { rotate: 90deg; }
+.arrow.down { rotate: 180deg; }
+.arrow.left { rotate: 270deg; }
+@keyframes beckon { to { translate: 0 -12px; } }

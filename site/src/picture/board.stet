@@ -1,5 +1,6 @@
 // The whole picture: the desk, and everything on it.
 import ../rules/desk { Desk, Surface }
+import ../rules/grid { Area, Direction }
 import ../rules/play { Play }
 import ../words { sheet_name }
 import ./outline { outline }
@@ -9,7 +10,7 @@ import ./stamp { Stamp }
 import ./stapler { Anvil, Stapler }
 import ./things { Clutter }
 
-pub view Board(play: Play, held: Int, is_biting: Bool, ...svg) {
+pub view Board(play: Play, held: Int, hint: Direction?, is_biting: Bool, ...svg) {
   live surface = play.desk.surface
 
   <svg
@@ -39,6 +40,9 @@ pub view Board(play: Play, held: Int, is_biting: Bool, ...svg) {
       moves_until_bite={play.desk.moves_until_bite()}
       is_biting={is_biting}
     />
+    if hint is some(direction) {
+      <Arrow area={play.desk.sheets[held].area} direction={direction}/>
+    }
     if play.desk.outcome() != :playing {
       <Stamp outcome={play.desk.outcome()} surface={@surface}/>
     }
@@ -63,5 +67,15 @@ view Highlight(desk: Desk, held: Int) {
   <g class="highlight" style.translate="{@area.x * unit}px {@area.y * unit}px">
     <path class="halo" d={@path}/>
     <path class="line" d={@path}/>
+  </g>
+}
+
+// A hint, which stands on the side of the sheet that should lead.
+view Arrow(area: Area, direction: Direction) {
+  live x = area.x * unit + (1 + direction.dx) * area.width * unit / 2
+  live y = area.y * unit + (1 + direction.dy) * area.height * unit / 2
+
+  <g transform="translate({@x} {@y})">
+    <g class="arrow {direction.name}"><path d="M0 -44 L32 -6 H13 V28 H-13 V-6 H-32 Z"/></g>
   </g>
 }

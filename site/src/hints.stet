@@ -1,0 +1,46 @@
+// Hints, which the solver works out from wherever the game stands.
+import ./game
+import ./remarks { Advice }
+import ./rules/grid { Direction }
+import ./rules/solver { Search }
+
+// The search looks at this many desks between frames, and gives up after this many frames.
+const effort_per_frame = 100
+const patience = 300
+
+// Advice is only good for the version of the game that it was given for.
+var latest: (Int, Advice)? = none
+
+pub live advice: Advice? = if @latest is some((version, given)) and version == game.version {
+  given
+} else {
+  none
+}
+
+pub live arrow: Direction? = if @advice is some(:route(moves)) { moves[0].direction } else { none }
+
+pub action ask() {
+  restart if running
+
+  if game.outcome != :playing { return }
+  game.forget_refusal()
+  var search = Search(game.desk)
+  give(:thinking)
+  for _ in 0..patience {
+    match search.advance(effort_per_frame) {
+      :searching => _ = await Window.next_frame()
+      :hopeless => return give(:hopeless)
+      :found(moves) => {
+        game.hold(moves[0].sheet)
+        return give(:route(moves))
+      }
+    }
+
+    // The player has gone on without waiting.
+    if @advice is none { return }
+  }
+
+  give(:stumped)
+}
+
+fn give(take given: Advice) { @latest = (game.version, given) }

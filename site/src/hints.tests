@@ -1,0 +1,45 @@
+import test_tabs { BrowserTab, becomes_true, css, open_tab, wait }
+import ./helpers { figures, press_all, said }
+
+with test_tabs
+
+fn ask_and_wait(tab: BrowserTab) {
+  tab.press("h")
+  expect becomes_true(30s, () => not said(tab).starts_with("Hang on."))
+}
+
+test "a hint picks a sheet and points the way, but doesn't move it" {
+  tab = open_tab("/")
+  press_all(tab, "right right up s")
+  tab.click("Hint")
+  expect said(tab)
+    == "Slide Budget 1 down, if you must. There's a finish in 1 move, which makes par."
+  expect tab.count(css(".arrow.down")) == 1 and figures(tab).starts_with("Moves 2,")
+  expect tab.texts(css(".layers [aria-pressed=true]")) == ["Budget 1"]
+  tab.press("left")
+  expect tab.count(css(".arrow")) == 0
+  ask_and_wait(tab)
+  expect said(tab).ends_with("There's a finish in 3 moves, which is 3 over par.")
+}
+
+test "doing what the hints say makes par" {
+  set_time_limit(120s)
+  (number, par) = each((4, 9), (10, 15))
+  tab = open_tab("/?desk={number}")
+  for _ in 0..par {
+    ask_and_wait(tab)
+    direction = Direction.all.first_where(it => said(tab).contains(" {it.name}, if you must"))
+    tab.press((direction else panic("no hint")).name)
+  }
+
+  expect said(tab).starts_with("All filed. {par} moves, and it can't be done in fewer.")
+}
+
+test "a hint that's overtaken by a move is dropped" {
+  tab = open_tab("/?desk=14")
+  tab.press("h")
+  expect said(tab).starts_with("Hang on.")
+  tab.press("down")
+  wait(10s)
+  expect said(tab) == "It's a small desk and a long afternoon." and tab.count(css(".arrow")) == 0
+}
