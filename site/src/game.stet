@@ -2,21 +2,18 @@
 import router
 import extra/undo { History }
 import ./progress
+import ./rules/catalog { DeskNumber, last_desk, level_numbered }
 import ./rules/desk { Refusal }
 import ./rules/grid { Direction }
 import ./rules/play { Play }
-import ./rules/week { week }
 
 // The address says which desk is open, so that Back works and a desk can be sent to a friend.
 live addressed = desk_number(router.query("desk"))
 
-fn desk_number(query: Str?) -> Int? {
-  wanted = try (try query).to_int()
-  if 1 <= wanted <= week.size { wanted } else { none }
-}
+fn desk_number(query: Str?) -> DeskNumber? { DeskNumber.of(try (try query).to_int()) }
 
-pub var number = @addressed else min(progress.record.first_unfinished(), week.size)
-pub var level = week[@number - 1]
+pub var number: DeskNumber = @addressed else min(progress.record.first_unfinished(), last_desk)
+pub var level = level_numbered(@number)
 pub var play = Play(@level.start)
 
 // The position in the pile of the sheet that the arrow keys slide.
@@ -40,6 +37,7 @@ pub live can_undo = @history.can_undo()
 pub live can_redo = @history.can_redo()
 pub live desk = @play.desk
 pub live outcome = @desk.outcome()
+pub live can_go_on = @outcome == :finished and @number < last_desk
 
 task follow_address {
   restart on @addressed
@@ -48,9 +46,9 @@ task follow_address {
   if wanted != @number { open(wanted) }
 }
 
-fn open(wanted: Int) {
+fn open(wanted: DeskNumber) {
   @number = wanted
-  @level = week[wanted - 1]
+  @level = level_numbered(wanted)
   @play = Play(@level.start)
   @history.clear()
   touch(@level.start.sheets.size - 1)
@@ -58,7 +56,7 @@ fn open(wanted: Int) {
 }
 
 pub fn go_to_next_desk() {
-  if @outcome == :finished and @number < week.size { router.push("?desk={@number + 1}") }
+  if @can_go_on { router.push("?desk={@number + 1}") }
 }
 
 pub fn hold(sheet: Int) {

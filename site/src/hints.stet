@@ -5,8 +5,8 @@ import ./rules/grid { Direction }
 import ./rules/solver { Search }
 
 // The search looks at this many desks between frames, and gives up after this many frames.
-const effort_per_frame = 100
-const patience = 300
+const effort_per_frame = 200
+const patience = 250
 
 // Advice is only good for the version of the game that it was given for.
 var latest: (Int, Advice)? = none

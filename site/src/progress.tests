@@ -35,10 +35,12 @@ test "the next desk starts afresh, and Back returns to the one before" {
 test "a visit begins at the first desk that isn't finished, unless its address names one" {
   first = open_tab("/")
   press_all(first, "right right down")
-  tab = open_tab(each("/", "/?desk=0", "/?desk=-4", "/?desk=lunch"))
+  tab = open_tab(each("/", "/?desk=0", "/?desk=-4", "/?desk=501", "/?desk=lunch"))
   expect tab.address() == "/?desk=2"
   tab.visit("/?desk=7")
   expect tab.texts(css("hgroup p")) == ["Wednesday, desk 7"]
+  tab.visit("/?desk=16")
+  expect tab.texts(css("hgroup p")) == ["Overtime, desk 16"]
 }
 
 test "saved scores that can't be read don't stop the game" {

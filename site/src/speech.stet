@@ -38,7 +38,9 @@ pub view Speech() {
       <button class="primary" on.click={game.undo()}>"Take it back"</button>
     } else if game.outcome == :finished {
       <StarRow earned={game.level.stars_for(game.desk.moves)}/>
-      <button class="primary" on.click={game.go_to_next_desk()}>"Next desk"</button>
+      if game.can_go_on {
+        <button class="primary" on.click={game.go_to_next_desk()}>"Next desk"</button>
+      }
     }
   </div>
 }

@@ -11,4 +11,4 @@ pub fn sheet_name(desk: Desk, position: Int) -> Text {
 pub const days = ["Monday", "Tuesday", "Wednesday", "Thursday", "Friday"]
 pub const desks_per_day = 3
 
-pub fn day_of(desk: Int) -> Str { days[(desk - 1) / desks_per_day] }
+pub fn day_of(desk: Int) -> Str { days.get((desk - 1) / desks_per_day) else "Overtime" }

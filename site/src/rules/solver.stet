@@ -97,7 +97,7 @@ fn lowest_of_each_bundle(desk: Desk) -> List<Int> {
 
 // This has to guess low, or the route that's found may not be the shortest. Each unfinished report
 // needs a bite of its own, and all but the last have to leave the jaws afterward.
-fn fewest_moves_left(desk: Desk) -> Int {
+pub fn fewest_moves_left(desk: Desk) -> Int {
   reports = Topic.all.count(topic => needs_stapling(desk, topic))
   if reports == 0 { return 0 }
   slides = lowest_of_each_bundle(desk).sum(sheet => fewest_slides(desk, sheet)) + reports - 1
