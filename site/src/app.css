@@ -6,9 +6,6 @@
   padding: 0.6rem 1.25rem 0.8rem;
 }
 
-header { display: flex; align-items: center; gap: 0.35rem; margin-bottom: 0.6rem; }
-h1 { margin: 0 auto 0 0; color: var(--primary-text); font-size: clamp(1.15rem, 5vw, 1.75rem); }
-
 main { display: flex; justify-content: center; align-items: start; gap: 1rem 2rem; }
 
 .stage { flex: 1; min-width: 0; }

@@ -10,6 +10,7 @@ import ./panel/score { Reports, Score }
 import ./picture/board { Board }
 import ./picture/scale { picture_height, picture_width }
 import ./speech { Speech }
+import ./toolbar { Toolbar }
 import ./words { day_of }
 
 const config = site.Config { base: "./" }
@@ -19,7 +20,7 @@ view Page() {
 
   <div class="office" style.--aspect={@aspect} on.keydown={commands.press(event)}>
     <title>"{game.level.title} · The Bored Stapler"</title>
-    <header><h1>"The Bored Stapler"</h1></header>
+    <Toolbar/>
     <main>
       <div class="stage">
         <Speech/>

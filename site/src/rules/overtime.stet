@@ -38,7 +38,9 @@ pub fn overtime_level(number: Int) -> Level {
   while solved.size < shortlist {
     desk = deal(edit rng, in_trays[number % in_trays.size]) else continue
     var search = Search(desk)
-    if search.advance(effort_per_deal) is :found(route) and route.size >= least_par { solved.push((desk, route.size)) }
+    if search.advance(effort_per_deal) is :found(route) and route.size >= least_par {
+      solved.push((desk, route.size))
+    }
   }
 
   // The best puzzle is the one that takes the most moves beyond what it seems to need.
