@@ -20,7 +20,7 @@ aside {
   box-shadow: 0 1px 4px #0002;
 }
 
-hgroup p { margin: 0; color: var(--muted-foreground); font-size: 0.8rem; }
+hgroup p, .how { margin: 0; color: var(--muted-foreground); font-size: 0.8rem; }
 h2 { margin: 0; font: 700 1.25rem var(--font-heading); }
 
 @media (max-width: 46rem) {

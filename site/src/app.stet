@@ -45,6 +45,9 @@ view Page() {
         <Controls/>
         <Reports/>
         <Layers/>
+        <p class="how">
+          "Drag a sheet, or pick one and use the arrows. Staple each report together, and keep everything else out of it."
+        </p>
       </aside>
     </main>
     <Tooltips/>

@@ -1,15 +1,26 @@
 // The top of the page, and the dialogs that its buttons open.
 import icons { Icon }
+import ./dialogs/help { Help }
 import ./dialogs/timesheet { Timesheet }
 
 pub view Toolbar() {
   var shows_desks = false
+  var shows_help = false
 
   <header>
     <h1>"The Bored Stapler"</h1>
     <button class="ghost" on.click={@shows_desks = true}>
       <Icon name={icons.calendar_days}/>"Desks"
     </button>
+    <button
+      class="ghost icon"
+      aria-label="How to play"
+      data-tip="How to play"
+      on.click={@shows_help = true}
+    >
+      <Icon name={icons.circle_question_mark}/>
+    </button>
   </header>
+  if @shows_help { <Help on.close={@shows_help = false}/> }
   if @shows_desks { <Timesheet on.close={@shows_desks = false}/> }
 }

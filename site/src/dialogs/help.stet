@@ -1,0 +1,44 @@
+import icons { Icon }
+import widgets/dialog { Dialog }
+import widgets/shortcuts
+import ../commands { commands }
+
+pub view Help(on.close) {
+  <Dialog class="help" aria-label="How to play" on.close={on.close()}>
+    <header>
+      <h2>"How to play"</h2>
+      <button class="ghost icon" aria-label="Close" on.click={on.close()}>
+        <Icon name={icons.x}/>
+      </button>
+    </header>
+    <div class="parts">
+      <ul>
+        <li>
+          <b>"Staple each report together"</b>
+          ", in as few moves as you can. Par is the fewest possible."
+        </li>
+        <li>
+          <b>"Drag a sheet"</b>
+          " to slide it. Each square is a move, and whatever is stapled to it comes along."
+        </li>
+        <li>
+          <b>"The stapler bites on every third move"</b>
+          ", through every sheet on the red square. You can't wait, but you can waste a move."
+        </li>
+        <li>
+          <b>"Don't mix sets."</b>
+          " A report is spoiled if it's joined to another one, or to the lunch menu."
+        </li>
+        <li>
+          <b>"Paper shoves mugs and erasers"</b>
+          ", but not onto other paper or into the stapler. Only an eraser will go over the edge."
+        </li>
+        <li>
+          <b>"The pile keeps its order."</b>
+          " Dashed lines show buried edges. To move a buried sheet, pick it from the list first."
+        </li>
+      </ul>
+      <shortcuts.Sheet commands={commands}/>
+    </div>
+  </Dialog>
+}
