@@ -6,6 +6,7 @@ import ./rules/catalog { DeskNumber, last_desk, level_numbered }
 import ./rules/desk { Refusal }
 import ./rules/grid { Direction }
 import ./rules/play { Play }
+import ./sounds
 
 // The address says which desk is open, so that Back works and a desk can be sent to a friend.
 live addressed = desk_number(router.query("desk"))
@@ -73,6 +74,7 @@ pub fn touch(sheet: Int) {
 // Returns false if something was in the way.
 pub fn slide(direction: Direction) -> ignorable Bool {
   next = @play.after(@held, direction) catch why {
+    if @refusal is none { sounds.refused() }  // A drag goes on trying, and once is enough.
     @refusal = why
     return false
   }
@@ -80,6 +82,7 @@ pub fn slide(direction: Direction) -> ignorable Bool {
   @history.record(@play)
   @play = next
   @has_just_bitten = next.bite is not none
+  sounds.moved(@has_just_bitten, @outcome)
   if @outcome == :finished { progress.note_finish(@number, @desk.moves) }
   note_change()
   true

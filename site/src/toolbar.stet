@@ -2,6 +2,7 @@
 import icons { Icon }
 import ./dialogs/help { Help }
 import ./dialogs/timesheet { Timesheet }
+import ./sounds
 
 pub view Toolbar() {
   var shows_desks = false
@@ -19,6 +20,15 @@ pub view Toolbar() {
       on.click={@shows_help = true}
     >
       <Icon name={icons.circle_question_mark}/>
+    </button>
+    <button
+      class="ghost icon"
+      aria-label="Mute"
+      aria-pressed={sounds.is_muted}
+      data-tip="Mute"
+      on.click={sounds.toggle()}
+    >
+      <Icon name={if sounds.is_muted { icons.volume_x } else { icons.volume_2 }}/>
     </button>
   </header>
   if @shows_help { <Help on.close={@shows_help = false}/> }
