@@ -7,7 +7,7 @@
   --slide: 0.13s ease-out;
 }
 
-html, body { background: light-dark(#efe7d6, #1d1a17); }
+html, body { background: light-dark(#efe7d6, #332c26); }
 
 /* Each set has its own paper and ink, on the desk and in the lists beside it. */
 .topic-budget { --paper: #dcedfb; --ink: #1a5590; }

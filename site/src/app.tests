@@ -35,3 +35,28 @@ test "S and W go round the pile, and the pile keeps its order" {
   expect sheet_at(tab, "Lunch menu") == "0,1"
   expect tab.texts(css(".sheet")) == ["Lunch menu", "Budget 2", "Budget 1"]
 }
+
+test "the picture is described in words" {
+  tab = open_tab("/")
+  tab.press("down")
+  expect tab.attribute(css(".board"), "aria-label")
+    == "A desk of 6 columns and 5 rows. "
+      + "Jaws: column 4, row 3. Budget 1: columns 1 to 2, rows 2 to 3. "
+      + "Budget 2: columns 4 to 5, rows 3 to 5. Lunch menu: columns 1 to 3, rows 4 to 5. "
+      + "One mug: column 6, row 1."
+}
+
+test "the fullest desk fits a small phone, and a laptop without scrolling" {
+  tab = open_tab("/?desk=15")
+  tab.resize(340, 700)
+  expect not tab.overflows_horizontally(css("html"))
+  tab.resize(1366, 720)
+  expect tab.bounding_box(css("html")).height <= 720.0
+}
+
+test "a long name with both of its notes still fits a small phone" {
+  tab = open_tab("/")
+  tab.resize(340, 700)
+  press_all(tab, "w up right right")
+  expect not tab.overflows_horizontally(css("html"))
+}

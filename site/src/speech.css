@@ -35,7 +35,7 @@
 p { margin: 0; }
 strong { color: var(--edge); font-family: var(--font-heading); }
 
-@media (max-width: 34rem) {
+@container (max-width: 32rem) {
   .speech { flex-wrap: wrap; min-height: 4.9rem; font-size: 0.95rem; }
   .words { flex-basis: 100%; }
 }

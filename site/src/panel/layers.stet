@@ -27,8 +27,10 @@ view Layer(desk: Desk, position: Int) {
   >
     <span class="name">{sheet_name(desk, position)}</span>
     if @is_stapled {
-      <span class="note"><Icon name={icons.paperclip}/>" stapled"</span>
+      <span class="note"><Icon name={icons.link}/><span class="long">" stapled"</span></span>
     }
-    if @sheet.area.covers(desk.surface.jaws) { <span class="note caught">" in the jaws"</span> }
+    if @sheet.area.covers(desk.surface.jaws) {
+      <span class="note caught"><span class="long">" in the"</span>" jaws"</span>
+    }
   </button>
 }

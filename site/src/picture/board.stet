@@ -2,7 +2,7 @@
 import ../rules/desk { Desk, Surface }
 import ../rules/grid { Area, Direction }
 import ../rules/play { Play }
-import ../words { sheet_name }
+import ../words { describe, sheet_name }
 import ./outline { outline }
 import ./paper { HiddenEdge, Paper }
 import ./scale { picture_height, picture_width, side_margin, top_margin, unit }
@@ -17,7 +17,7 @@ pub view Board(play: Play, held: Int, hint: Direction?, is_biting: Bool, ...svg)
     class="board"
     viewBox="{-side_margin} {-top_margin} {picture_width(@surface)} {picture_height(@surface)}"
     role="img"
-    aria-label="The desk"
+    aria-label={describe(play.desk)}
     ...
   >
     <Desktop surface={@surface}/>
@@ -35,11 +35,7 @@ pub view Board(play: Play, held: Int, hint: Direction?, is_biting: Bool, ...svg)
     for i, thing in play.desk.things key i {
       <Clutter thing={thing} has_fallen={not @surface.area().covers(thing.square)}/>
     }
-    <Stapler
-      jaws={@surface.jaws}
-      moves_until_bite={play.desk.moves_until_bite()}
-      is_biting={is_biting}
-    />
+    <Stapler desk={play.desk} is_biting={is_biting}/>
     if hint is some(direction) {
       <Arrow area={play.desk.sheets[held].area} direction={direction}/>
     }

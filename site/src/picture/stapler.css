@@ -21,6 +21,19 @@
 .due-in-1 .jaws rect { fill-opacity: 0.25; stroke-dasharray: none; }
 .due-in-1 .jaws circle { fill: #c22a23; }
 
+/* It dozes off over a finished desk, and a spoiled one is the only thing that wakes it up. */
+.finished { --lids: 13px; }
+.spoiled { --lids: -14px; --gape: -2px; }
+.snore {
+  fill: #fffdf6;
+  stroke: #23181a;
+  stroke-width: 6;
+  paint-order: stroke;
+  font: italic 700 32px var(--font-heading);
+  animation: drift 1.6s ease-in-out infinite alternate;
+}
+@keyframes drift { to { translate: 6px -12px; } }
+
 .reach { translate: 0 var(--back); }
 .mouth { translate: 0 var(--gape); }
 .lid, .lash { translate: 0 var(--lids); }

@@ -1,4 +1,5 @@
 // The stapler, seen from above. It's clamped to the back of the desk, and leans out over the jaws.
+import ../rules/desk { Desk }
 import ../rules/grid { Square }
 import ./scale { center, top_margin, unit }
 
@@ -13,24 +14,27 @@ pub view Anvil(jaws: Square) {
 }
 
 // The head draws back as the count runs down, and lunges when it bites.
-pub view Stapler(jaws: Square, moves_until_bite: Int, is_biting: Bool) {
-  live at = center(jaws)
+pub view Stapler(desk: Desk, is_biting: Bool) {
+  live at = center(desk.surface.jaws)
 
   <g
-    class="stapler due-in-{moves_until_bite}"
+    class="stapler due-in-{desk.moves_until_bite()} {desk.outcome().name}"
     class.biting={is_biting}
     transform="translate({@at.0} {@at.1})"
   >
     <g class="jaws">
       <rect x="-44" y="-44" width="88" height="88" rx="14"/>
-      <circle cx="38" cy="38" r="19"/>
-      <text x="38" y="47">{moves_until_bite}</text>
+      if desk.outcome() == :playing {
+        <circle cx="38" cy="38" r="19"/>
+        <text x="38" y="47">{desk.moves_until_bite()}</text>
+      }
     </g>
     // The arm goes back into the hinge as it rises, so none of it shows behind the hinge.
     <clipPath id="in-front-of-hinge">
       <rect x={-unit} y={-@at.1 - 30} width={2 * unit} height={@at.1 + 2 * unit}/>
     </clipPath>
     <g clip-path="url(#in-front-of-hinge)"><g class="reach"><Arm/></g></g>
+    if desk.outcome() == :finished { <text class="snore" x="42" y="-92">"z Z"</text> }
     <g transform="translate(0 {-@at.1 - top_margin})"><Hinge/></g>
   </g>
 }
@@ -53,13 +57,13 @@ view Arm() {
   </g>
   <path class="shell" d={cap}/>
   <path class="gleam" d="M-15 -300 L-26 -42"/>
-  <text class="maker" transform="translate(8 -38) rotate(-90)">"Ho-Hum 3"</text>
+  <text class="maker" transform="translate(7 -54) rotate(-90)">"Ho-Hum 3"</text>
   for x in [-16, 16] { <g transform="translate({x} -9)"><Eye/></g> }
 }
 
 view Eye() {
   <circle class="eye" r="13"/>
   <circle class="pupil" cy="4" r="5.5"/>
-  <path class="lid" d="M-14 0 v-22 h28 v22 Z"/>
+  <path class="lid" d="M-14 0 v-27 h28 v27 Z"/>
   <path class="lash" d="M-13 0 h26"/>
 }
