@@ -41,6 +41,12 @@ spec fn has_footing(surface: Surface, sheets: [Sheet], thing: Thing) -> Bool {
 
 // A desk of loose sheets, given from the bottom of the pile up. It's none if they don't fit.
 pub fn Desk.lay_out(surface: Surface, papers: [(Topic, Area)], things: [Thing]) -> Desk? {
+  claim if result is some(desk) {
+    desk.moves == 0 and desk.sheets.size == papers.size and every i, sheet in desk.sheets {
+      (sheet.topic, sheet.area) == papers[i] and sheet.bundle == i
+    }
+  }
+
   sheets =
     List.filled_by(papers.size, i => Sheet { topic: papers[i].0, area: papers[i].1, bundle: i })
   if not surface.holds(sheets) { return none }
@@ -151,6 +157,15 @@ pub fn Desk.after(self, held: Int, direction: Direction) -> Desk {
         if are_joined(@sheets, a, b) {
           are_joined(result.sheets, a, b) and offset(result, a, b) == offset(self, a, b)
         }
+      }
+    }
+  }
+
+  // Nobody loses a report between bites, or unless two different sets are in the jaws.
+  claim if succeeds and result.outcome() == :spoiled {
+    result.moves % 3 == 0 and any a in result.sheets {
+      any b in result.sheets {
+        a.topic != b.topic and a.area.covers(@surface.jaws) and b.area.covers(@surface.jaws)
       }
     }
   }
