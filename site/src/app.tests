@@ -60,3 +60,19 @@ test "a long name with both of its notes still fits a small phone" {
   press_all(tab, "w up right right")
   expect not tab.overflows_horizontally(css("html"))
 }
+
+test "the keys still work once the button that had the focus has gone, or been disabled" {
+  tab = open_tab("/")
+  tab.press("right")
+  tab.click("Undo")
+  press_all(tab, "right right down")
+  tab.click("Next desk")
+  tab.press("down")
+  expect sheet_at(tab, "Lunch menu") == "1,1"
+}
+
+test "random clicks and keys never break the page" {
+  set_time_limit(120s)
+  tab = open_tab(each("/?desk=4", "/?desk=15"))
+  tab.run_random_steps(80)
+}

@@ -84,3 +84,19 @@ test "a finger drags, until the browser cancels the touch" {
   point(tab, 2.5, 0.5)
   expect sheet_at(tab, "Budget 1") == "1,0"
 }
+
+test "a drag stops at a bite that joins sheets, and the next one brings them all" {
+  tab = open_tab("/?desk=5")
+  press_all(tab, "right right right up down")
+  press_at(tab, 4.5, 4.5)
+  point(tab, 1.5, 4.5)
+  tab.pointer_up()
+  expect sheet_at(tab, "Budget 2") == "2,2" and figures(tab).starts_with("Moves 6,")
+  expect said(tab) == "Chomp. That's all of the Budget. Now get it out of my mouth."
+  expect tab.texts(css(".reports li")) == ["Budget: done", "Minutes: 2 pieces"]
+
+  press_at(tab, 3.5, 4.5)
+  point(tab, 2.5, 4.5)
+  expect sheet_at(tab, "Budget 2") == "1,2" and sheet_at(tab, "Budget 1") == "0,2"
+  expect picked(tab) == ["Budget 1", "Budget 2"]
+}

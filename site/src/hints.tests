@@ -43,3 +43,10 @@ test "a hint that's overtaken by a move is dropped" {
   wait(10s)
   expect said(tab) == "It's a small desk and a long afternoon." and tab.count(css(".arrow")) == 0
 }
+
+test "a hint says so if the desk can no longer be finished" {
+  tab = open_tab("/?desk=2")
+  press_all(tab, "left s right")
+  ask_and_wait(tab)
+  expect said(tab).starts_with("It can't be finished from here.") and tab.count(css(".arrow")) == 0
+}

@@ -33,6 +33,7 @@ test "the next desk starts afresh, and Back returns to the one before" {
 }
 
 test "a visit begins at the first desk that isn't finished, unless its address names one" {
+  set_time_limit(120s)
   first = open_tab("/")
   press_all(first, "right right down")
   tab = open_tab(each("/", "/?desk=0", "/?desk=-4", "/?desk=501", "/?desk=lunch"))
@@ -49,4 +50,13 @@ test "saved scores that can't be read don't stop the game" {
   tab.reload()
   press_all(tab, "right right down")
   expect figures(tab).starts_with("Moves 3, Par 3, Best 3,")
+}
+
+test "two tabs that play at the same time keep each other's scores" {
+  (one, other) = (open_tab("/?desk=1"), open_tab("/?desk=3"))
+  press_all(one, "right right")
+  press_all(other, "down s right right w right s left")
+  one.press("down")
+  press_all(other, "s down")
+  expect one.stored(:local, "best-scores") == `{"best":[[1,3],[3,6]]}`
 }

@@ -35,3 +35,10 @@ test "a refusal is explained, until the next move" {
   tab.press("left")
   expect not said(tab).contains("doesn't count")
 }
+
+test "joining two reports spoils them both" {
+  tab = open_tab("/?desk=5")
+  press_all(tab, "up down up")
+  expect said(tab) == "Report spoiled. I've stapled the Budget to the Minutes."
+  expect tab.texts(css(".reports li")) == ["Budget: spoiled", "Minutes: spoiled"]
+}

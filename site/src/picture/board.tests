@@ -1,0 +1,40 @@
+import test_tabs { BrowserTab, css, open_blank_tab, open_tab }
+import ../helpers { drawn_at, press_all, said, sheet_at }
+
+with test_tabs
+
+// The square under the middle of an element, as the browser has really laid it out.
+fn square_under(tab: BrowserTab, selector: Str) -> (Int, Int) {
+  (desk, box) = (tab.bounding_box(css(".board .leather")), tab.bounding_box(css(selector)))
+  side = desk.height / 5.0
+  x = (box.x + box.width / 2.0 - desk.x) / side
+  y = (box.y + box.height / 2.0 - desk.y) / side
+  (x.floor().to_int_clamped(-9, 9), y.floor().to_int_clamped(-9, 9))
+}
+
+test "a staple appears in the jaws, and travels with its sheet" {
+  tab = open_blank_tab()
+  tab.set_reduced_motion(true)
+  tab.visit("/?desk=1")
+  press_all(tab, "s up left up")
+  expect square_under(tab, ".jaws rect") == (3, 2) and square_under(tab, ".staple") == (3, 2)
+  press_all(tab, "down left")
+  expect square_under(tab, ".staple") == (2, 3)
+  expect square_under(tab, ".board .mug") == (5, 0)
+  expect drawn_at(tab, ".hidden-edge:nth-child(2 of .hidden-edge)") == "1,1"
+}
+
+test "a mug is shoved as far as the edge" {
+  tab = open_tab("/?desk=3")
+  press_all(tab, "down down down")
+  expect sheet_at(tab, "Budget 1") == "0,2" and drawn_at(tab, ".mug:nth-child(1 of .mug)") == "0,4"
+  expect said(tab).starts_with("That would put a mug on the floor.")
+}
+
+test "an eraser falls off the desk, and undo brings it back" {
+  tab = open_tab("/?desk=4")
+  tab.press("right")
+  expect drawn_at(tab, ".eraser:has(.fallen)") == "6,1"
+  tab.press("z")
+  expect tab.count(css(".fallen")) == 0 and tab.count(css(".board .eraser")) == 2
+}
