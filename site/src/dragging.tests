@@ -100,3 +100,16 @@ test "a drag stops at a bite that joins sheets, and the next one brings them all
   expect sheet_at(tab, "Budget 2") == "1,2" and sheet_at(tab, "Budget 1") == "0,2"
   expect picked(tab) == ["Budget 1", "Budget 2"]
 }
+
+test "only the latest finger drags" {
+  tab = open_blank_tab()
+  tab.add_touch_screen()
+  tab.visit("/")
+  tab.finger_down(css(".board"), 50, 50)
+  tab.finger_down(css(".board"), 50, 450, finger: 2)
+  tab.finger_move(css(".board"), 150, 50)
+  tab.finger_up()
+  expect figures(tab).starts_with("Moves 0,")
+  tab.finger_move(css(".board"), 50, 350, finger: 2)
+  expect sheet_at(tab, "Lunch menu") == "0,2" and figures(tab).starts_with("Moves 1,")
+}

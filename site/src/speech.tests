@@ -42,3 +42,10 @@ test "joining two reports spoils them both" {
   expect said(tab) == "Report spoiled. I've stapled the Budget to the Minutes."
   expect tab.texts(css(".reports li")) == ["Budget: spoiled", "Minutes: spoiled"]
 }
+
+test "a report that still has a loose sheet isn't called whole" {
+  tab = open_tab("/?desk=4")
+  press_all(tab, "right s right s right")
+  expect said(tab) == "Chomp. That's some of the Budget, and it's that shape for good."
+  expect tab.texts(css(".reports li")) == ["Budget: 2 pieces"]
+}

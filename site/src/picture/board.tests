@@ -38,3 +38,18 @@ test "an eraser falls off the desk, and undo brings it back" {
   tab.press("z")
   expect tab.count(css(".fallen")) == 0 and tab.count(css(".board .eraser")) == 2
 }
+
+test "a hint's arrow stands on the side that should lead" {
+  tab = open_tab("/")
+  press_all(tab, "down right h")
+  expect tab.count(css(".arrow.right")) == 1
+  expect tab.attribute(css("g:has(> .arrow)"), "transform") == "translate(300 200)"
+}
+
+test "the stapler lunges at a bite, but not when that bite is undone" {
+  tab = open_tab("/")
+  press_all(tab, "right left right")
+  expect tab.count(css(".biting")) == 1
+  tab.press("z")
+  expect tab.count(css(".biting")) == 0
+}

@@ -37,7 +37,11 @@ fn expect_agreement(start: Desk) {
     :hopeless => expect fewest_moves_by_brute_force(start) is none
     :found(route) => {
       var desk = start
-      for move in route { desk = desk.after(move.sheet, move.direction) }
+      for move in route {
+        expect desk.moves + fewest_moves_left(desk) <= route.size
+        desk = desk.after(move.sheet, move.direction)
+      }
+
       expect desk.outcome() == :finished
       expect fewest_moves_by_brute_force(start) == route.size
     }
