@@ -36,6 +36,11 @@ pub fn Area.covers(self, square: Square) -> Bool {
 }
 
 pub fn Area.contains(self, inner: Area) -> Bool {
+  claim if inner.width > 0 and inner.height > 0 {
+    (right, bottom) = (inner.x + inner.width - 1, inner.y + inner.height - 1)
+    result == (@x <= inner.x <= right < @x + @width and @y <= inner.y <= bottom < @y + @height)
+  }
+
   @x <= inner.x
     and inner.x + inner.width <= @x + @width
     and @y <= inner.y
