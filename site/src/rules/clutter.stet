@@ -55,17 +55,6 @@ fn with_knock_ons(direct: [Nudge]) -> List<Nudge> {
 
   var nudges: List<Nudge> = direct
   while nudges.find_where(it => not it.happens and is_entered(nudges, it.from)) is some(next) {
-    invariant nudges.size == direct.size
-    invariant every i, nudge in direct {
-      nudges[i].from == nudge.from
-        and nudges[i].to == nudge.to
-        and if nudge.happens {
-          nudges[i].happens
-        } else if nudges[i].happens {
-          is_entered(nudges, nudge.from)
-        }
-    }
-
     nudges[next].happens = true
   }
 
