@@ -10,8 +10,22 @@ test "every overtime desk can be finished in its par, which is at least three bi
   expect desk.outcome() == :finished and desk.moves == puzzle.par and puzzle.par >= 9
 }
 
-// Saved scores go by number, so a change to how desks are dealt would make them wrong.
-test "a number always deals the same desk" {
-  expect [16, 17, 18, 19, 20, 250, 500].map(number => level_numbered(number).par)
-    == [9, 12, 15, 9, 12, 9, 12]
+// Saved scores and shared addresses go by number, so a layout in this file must never change.
+const published: Str = embed "published_desks.txt"
+
+// The sheets go from the bottom of the pile up.
+fn entry(number: DeskNumber) -> Text {
+  puzzle = level_numbered(number)
+  (surface, sheets, things) = (puzzle.start.surface, puzzle.start.sheets, puzzle.start.things)
+  parts = ["{surface.width}x{surface.height} jaws {surface.jaws.x},{surface.jaws.y}"]
+    + sheets.map(it => "{it.topic.name} {it.area.width}x{it.area.height} {it.area.x},{it.area.y}")
+    + things.map(it => "{it.kind.name} {it.square.x},{it.square.y}")
+  "{number}, par {puzzle.par}: {parts.join("; ")}"
+}
+
+test "every number names the desk that it always has" {
+  set_time_limit(300s)
+  lines = published.lines()
+  expect lines.size == last_desk
+  for i, line in lines { expect entry(i + 1) == line }
 }
