@@ -1,10 +1,11 @@
+import ./brute_force { has_finish_within }
 import ./solver { Search }
 
 test "every overtime desk can be finished in its par, which is at least three bites" {
   set_time_limit(300s)
   puzzle = level_numbered(each(16..=500))
   var search = Search(puzzle.start)
-  :found(route) = search.advance(1000) else panic("no route")
+  :found(route) = search.advance(1500) else panic("no route")
   var desk = puzzle.start
   for move in route { desk = desk.after(move.sheet, move.direction) }
   expect desk.outcome() == :finished and desk.moves == puzzle.par and puzzle.par >= 9
@@ -28,4 +29,27 @@ test "every number names the desk that it always has" {
   lines = published.lines()
   expect lines.size == last_desk
   for i, line in lines { expect entry(i + 1) == line }
+}
+
+// Only a bite can finish a desk, so a shorter game would be three moves shorter.
+test "no desk can be finished a bite under par" {
+  set_time_limit(300s)
+  puzzle = level_numbered(each(1..=500))
+  expect puzzle.par % 3 == 0 and not has_finish_within(puzzle.start, puzzle.par - 3)
+}
+
+test "desk 299 makes par by stapling its menus together, and sliding both out in one move" {
+  puzzle = level_numbered(299)
+  (minutes_3, menu_1, minutes_2, minutes_1) = (0, 2, 3, 4)
+  desk = puzzle.start
+    .after(minutes_2, :right)
+    .after(minutes_2, :right)
+    .after(minutes_3, :right)
+    .after(minutes_2, :right)
+    .after(menu_1, :left)
+    .after(minutes_3, :right)
+    .after(minutes_3, :right)
+    .after(minutes_1, :down)
+    .after(minutes_1, :right)
+  expect desk.outcome() == :finished and puzzle.par == 9 and has_finish_within(puzzle.start, 9)
 }

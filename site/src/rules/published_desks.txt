@@ -296,7 +296,7 @@
 296, par 9: 6x5 jaws 1,2; pitch 2x3 4,0; pitch 2x3 1,2; pitch 2x2 2,3; lunch 2x3 4,2; mug 3,2; mug 0,3
 297, par 12: 7x5 jaws 5,2; minutes 2x3 1,1; minutes 2x3 2,2; pitch 3x2 0,2; pitch 2x3 2,0; lunch 2x3 3,2; mug 5,4; mug 0,1
 298, par 15: 7x5 jaws 4,2; minutes 2x3 4,2; minutes 2x2 0,0; budget 2x3 5,2; budget 2x3 1,0; pitch 3x2 2,0; pitch 2x3 1,2; mug 0,3; mug 5,0
-299, par 12: 7x5 jaws 5,2; minutes 2x3 1,0; lunch 2x3 4,1; lunch 3x2 3,2; minutes 2x2 1,1; minutes 3x2 2,0; mug 1,3; mug 2,4
+299, par 9: 7x5 jaws 5,2; minutes 2x3 1,0; lunch 2x3 4,1; lunch 3x2 3,2; minutes 2x2 1,1; minutes 3x2 2,0; mug 1,3; mug 2,4
 300, par 12: 7x5 jaws 1,2; lunch 3x3 1,2; budget 2x3 2,2; minutes 3x3 0,0; minutes 2x2 5,1; budget 3x2 4,0; mug 0,3; mug 4,3
 301, par 12: 7x5 jaws 2,2; pitch 2x2 3,0; lunch 2x3 1,1; pitch 2x3 5,2; pitch 2x2 4,0; mug 4,3; mug 3,3
 302, par 15: 7x5 jaws 1,2; pitch 2x3 4,1; minutes 2x3 5,0; pitch 2x2 1,1; lunch 2x2 5,3; minutes 2x3 5,1; mug 3,0; eraser 4,4

@@ -96,23 +96,35 @@ fn lowest_of_each_bundle(desk: Desk) -> List<Int> {
 }
 
 // This has to guess low, or the route that's found may not be the shortest. Each unfinished report
-// needs a bite of its own, and all but the last have to leave the jaws afterward.
+// needs a bite of its own.
 pub fn fewest_moves_left(desk: Desk) -> Int {
   reports = Topic.all.count(topic => needs_stapling(desk, topic))
   if reports == 0 { return 0 }
-  slides = lowest_of_each_bundle(desk).sum(sheet => fewest_slides(desk, sheet)) + reports - 1
+  slides = Topic.all.sum(topic => slides_to_clear(desk, topic)) - 1  // The last report can stay.
   first_bite = desk.moves_until_bite()
   later_bites = max(reports - 1, (slides - first_bite).ceil_div(moves_per_bite))
   first_bite + later_bites * moves_per_bite
 }
 
-// A bundle that needs stapling has to reach the jaws, and any other has to be out of them.
-fn fewest_slides(desk: Desk, sheet: Int) -> Int {
-  (topic, bundle, jaws) = (desk.sheets[sheet].topic, desk.sheets[sheet].bundle, desk.surface.jaws)
+// The fewest slides that get a set stapled, if it needs that, and then out of the jaws. One may do
+// for several menus, since a bite can join them first.
+fn slides_to_clear(desk: Desk, topic: Topic) -> Int {
+  (sheets, jaws) = (desk.sheets, desk.surface.jaws)
   if not needs_stapling(desk, topic) {
-    return if bundle_covers(desk.sheets, bundle, jaws) { 1 } else { 0 }
+    return if sheets.any(sheet => sheet.topic == topic and sheet.area.covers(jaws)) { 1 } else { 0 }
   }
 
+  var slides = 1
+  for sheet in lowest_of_each_bundle(desk) {
+    if sheets[sheet].topic == topic { slides += steps_to_jaws(desk, sheet) }
+  }
+
+  slides
+}
+
+// The fewest slides after which a sheet, or one that's stapled to it, is in the jaws.
+fn steps_to_jaws(desk: Desk, sheet: Int) -> Int {
+  (bundle, jaws) = (desk.sheets[sheet].bundle, desk.surface.jaws)
   var nearest = desk.sheets[sheet].area.steps_to(jaws)
   for other in desk.sheets {
     if other.bundle == bundle { nearest = min(nearest, other.area.steps_to(jaws)) }
