@@ -8,10 +8,22 @@ pub const moves_per_bite = 3
 // The parts of a desk that never move.
 pub data Surface { width: Int, height: Int, jaws: Square }
 
-pub fn Surface.area(self) -> Area { Area { x: 0, y: 0, width: @width, height: @height } }
+pub fn Surface.area(self) -> Area {
+  claim every square: Square {
+    result.covers(square) == (0 <= square.x < @width and 0 <= square.y < @height)
+  }
+
+  Area { x: 0, y: 0, width: @width, height: @height }
+}
 
 // The stapler has a long arm, which reaches from the top edge to the jaws. Paper slides under it.
-pub fn Surface.stapler(self) -> Area { Area { x: @jaws.x, y: 0, width: 1, height: @jaws.y + 1 } }
+pub fn Surface.stapler(self) -> Area {
+  claim every square: Square {
+    result.covers(square) == (square.x == @jaws.x and 0 <= square.y <= @jaws.y)
+  }
+
+  Area { x: @jaws.x, y: 0, width: 1, height: @jaws.y + 1 }
+}
 
 // Why a move can't be made.
 pub type Refusal = game_over | edge | mug_at_edge | against_stapler | against_paper
@@ -47,6 +59,19 @@ pub fn Desk.lay_out(surface: Surface, papers: [(Topic, Area)], things: [Thing]) 
     }
   }
 
+  claim if result is some(desk) { desk.surface == surface and desk.things == things }
+
+  // It's refused just if something is over the edge, or a thing has no square to itself.
+  spec papers_fit = every paper in papers { surface.area().contains(paper.1) }
+  spec things_fit = every i, thing in things {
+    (thing.kind == :eraser or surface.area().covers(thing.square))
+      and not surface.stapler().covers(thing.square)
+      and (every paper in papers { not paper.1.covers(thing.square) })
+      and every earlier in 0..i { things[earlier].square != thing.square }
+  }
+
+  claim (result is not none) == (papers_fit and things_fit)
+
   sheets =
     List.filled_by(papers.size, i => Sheet { topic: papers[i].0, area: papers[i].1, bundle: i })
   if not surface.holds(sheets) { return none }
@@ -76,6 +101,12 @@ pub fn Desk.moves_until_bite(self) -> Int {
 
 // The positions in the pile of the sheets that cover a square, from the bottom up.
 pub fn Desk.layers_at(self, square: Square) -> List<Int> {
+  claim every layer in result { 0 <= layer < @sheets.size }
+  claim every i, sheet in @sheets { result.has(i) == sheet.area.covers(square) }
+  claim every above in 0..result.size {
+    every below in 0..above { result[below] < result[above] }
+  }
+
   var layers = List<Int>()
   for i, sheet in @sheets {
     if sheet.area.covers(square) { layers.push(i) }
@@ -105,18 +136,34 @@ pub fn Desk.outcome(self) -> Outcome {
 
 // Whether a bundle has sheets from more than one set.
 pub fn Desk.is_spoiled(self, bundle: Int) -> Bool {
+  claim result == any a in @sheets {
+    any b in @sheets {
+      a.bundle == bundle and b.bundle == bundle and a.topic != b.topic
+    }
+  }
+
   first = @sheets.first_where(sheet => sheet.bundle == bundle) else return false
   @sheets.any(sheet => sheet.bundle == bundle and sheet.topic != first.topic)
 }
 
 // Whether all of a set's sheets are in one bundle.
 pub fn Desk.is_gathered(self, topic: Topic) -> Bool {
+  claim result == every a in @sheets {
+    every b in @sheets {
+      if a.topic == topic and b.topic == topic { a.bundle == b.bundle }
+    }
+  }
+
   first = @sheets.first_where(sheet => sheet.topic == topic) else return true
   @sheets.all(sheet => sheet.topic != topic or sheet.bundle == first.bundle)
 }
 
 // The sets on this desk that have to be assembled.
 pub fn Desk.reports(self) -> List<Topic> {
+  claim every topic: Topic {
+    result.has(topic) == (topic != :lunch and any sheet in @sheets { sheet.topic == topic })
+  }
+
   Topic.all.filter(topic => topic != :lunch and @sheets.any(sheet => sheet.topic == topic))
 }
 
@@ -170,6 +217,9 @@ pub fn Desk.after(self, held: Int, direction: Direction) -> Desk {
     }
   }
 
+  // Only a bite ends a game.
+  claim if succeeds and result.outcome() != :playing { result.moves % 3 == 0 }
+
   // A move is only refused for a reason.
   spec has_room = every sheet in @sheets {
     if sheet.bundle == @sheets[held].bundle { @surface.area().contains(sheet.area.step(direction)) }
@@ -182,6 +232,19 @@ pub fn Desk.after(self, held: Int, direction: Direction) -> Desk {
 
   claim succeeds == (@outcome() == :playing and has_room and can_shove)
   claim if succeeds { result.things == pushed }
+
+  // The reason that's given is a true one.
+  claim if fails why {
+    match why {
+      :game_over => @outcome() != :playing
+      :edge => not has_room
+      :mug_at_edge => any it in pushed { it.kind == :mug and not @surface.area().covers(it.square) }
+      :against_stapler => any it in pushed { @surface.stapler().covers(it.square) }
+      :against_paper => any it in pushed {
+        any sheet in slid(@sheets, @sheets[held].bundle, direction) { sheet.area.covers(it.square) }
+      }
+    }
+  }
 
   if @outcome() != :playing { fail Refusal.game_over }
   moved = slid(@sheets, @sheets[held].bundle, direction)

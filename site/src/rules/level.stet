@@ -43,5 +43,8 @@ pub type Stars = Int where 1 <= it <= 3
 
 // A desk always ends on a bite, so the next best thing to par is one bite more.
 pub fn Level.stars_for(self, moves: Int) -> Stars {
+  claim (result == 3) == (moves <= @par)
+  claim (result == 1) == (moves > @par + 3)
+
   if moves <= @par { 3 } else if moves <= @par + moves_per_bite { 2 } else { 1 }
 }

@@ -15,17 +15,51 @@ pub type Play {
   pub readonly bite: Bite? = none,
 }
 
-pub fn Play.new(desk: Desk) -> Play { Play { desk } }
+pub fn Play.new(desk: Desk) -> Play {
+  claim result.desk == desk and result.staples.is_empty() and result.bite is none
+
+  Play { desk }
+}
 
 // Makes a move, or fails with the desk's Refusal.
 pub fn Play.after(self, held: Int, direction: Direction) -> Play {
   require 0 <= held < @desk.sheets.size
   claim if succeeds { result.desk == @desk.after(held, direction) }
+  claim if fails why { @desk.after(held, direction) fails why }
+
+  // A bite is told as it happened.
+  claim if succeeds { (result.bite is not none) == (result.desk.moves % 3 == 0) }
+  claim if succeeds and result.bite is some(bite) {
+    (bite == :empty) == every i in 0..@desk.sheets.size { not is_in_jaws(result.desk, i) }
+  }
+
+  claim if succeeds and result.bite is some(bite) {
+    (bite == :joined) == any a in 0..@desk.sheets.size {
+      any b in 0..@desk.sheets.size {
+        is_in_jaws(result.desk, a)
+          and is_in_jaws(result.desk, b)
+          and not are_joined(@desk.sheets, a, b)
+      }
+    }
+  }
+
+  // A bite that catches paper adds one staple, and the earlier ones stay where they are.
+  claim if succeeds {
+    if result.bite is none or result.bite == :empty {
+      result.staples == @staples
+    } else {
+      result.staples.last() is some(added)
+        and result.staples == @staples + [added]
+        and is_fresh(result.desk, added)
+    }
+  }
 
   desk = @desk.after(held, direction)
   if @desk.moves_until_bite() > 1 { return Play { desk, staples: @staples } }
   layers = desk.layers_at(desk.surface.jaws)
+  prove every i in 0..desk.sheets.size { layers.has(i) == is_in_jaws(desk, i) }
   top = layers.last() else return Play { desk, staples: @staples, bite: :empty }
+  prove is_in_jaws(desk, top) and every layer in layers { layer <= top }
   bite: Bite = if layers.size == 1 {
     :one_sheet
   } else if layers.all(layer => are_joined(@desk.sheets, layer, top)) {
@@ -35,6 +69,20 @@ pub fn Play.after(self, held: Int, direction: Direction) -> Play {
   }
 
   Play { desk, staples: @staples + [staple_in(desk, top)], bite }
+}
+
+spec fn is_in_jaws(desk: Desk, sheet: Int) -> Bool {
+  0 <= sheet < desk.sheets.size and desk.sheets[sheet].area.covers(desk.surface.jaws)
+}
+
+// Whether a staple is right in the jaws, on the top sheet there.
+spec fn is_fresh(desk: Desk, staple: Staple) -> Bool {
+  if not is_in_jaws(desk, staple.sheet) { return false }
+  (jaws, area) = (desk.surface.jaws, desk.sheets[staple.sheet].area)
+  staple.move == desk.moves
+    and area.x + staple.dx == jaws.x
+    and area.y + staple.dy == jaws.y
+    and every above in staple.sheet + 1..desk.sheets.size { not is_in_jaws(desk, above) }
 }
 
 fn staple_in(desk: Desk, sheet: Int) -> Staple {
