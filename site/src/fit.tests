@@ -1,0 +1,78 @@
+// That the page fits the screen, with a mouse and with a touch screen, whose buttons are larger.
+import test_tabs { BrowserTab, css, open_blank_tab }
+import ./helpers { press_all }
+
+with test_tabs
+
+// These include the widths on either side of where the panel moves under the desk.
+const screens = [(320, 640), (390, 844), (736, 414), (740, 360), (820, 1180), (1180, 820)]
+
+fn open_on_either_device(address: Str) -> BrowserTab {
+  tab = open_blank_tab()
+  if each(false, true) { tab.add_touch_screen() }
+  tab.set_reduced_motion(true)
+  tab.visit(address)
+  tab
+}
+
+// Names what sticks out of the side of `frame`, of all that `parts` finds in it.
+fn sticking_out(tab: BrowserTab, frame: Str, parts: Str) -> List<Text> {
+  (outer, boxes) = (tab.bounding_box(css(frame)), tab.bounding_boxes(css("{frame} :is({parts})")))
+  expect not boxes.is_empty()
+  boxes
+    .filter(box => box.x < outer.x or box.x + box.width > outer.x + outer.width)
+    .map(
+      box => "{box.x} to {box.x + box.width} in {frame}, at {outer.x} to {outer.x + outer.width}"
+    )
+}
+
+fn expect_fit(tab: BrowserTab) {
+  for (width, height) in screens {
+    tab.resize(width, height)
+    expect sticking_out(tab, ".controls", "button") == []
+    expect sticking_out(tab, "aside", "button, li, dd, h2") == []
+    expect sticking_out(tab, ".speech", "p, button, .stars") == []
+    expect not tab.overflows_horizontally(css("html"))
+    buttons = tab.bounding_boxes(css("button"))
+    for i, button in buttons { expect not buttons[..i].any(other => other.overlaps(button)) }
+    for label in ["Undo", "Redo", "Restart", "Hint"] {
+      expect not tab.overflows_horizontally(label)
+    }
+  }
+}
+
+test "the fullest desk fits every screen" { expect_fit(open_on_either_device("/?desk=15")) }
+
+test "a spoiled desk and a finished one fit every screen" {
+  set_time_limit(120s)
+  tab = open_on_either_device("/?desk=1")
+  press_all(tab, "w up right right")
+  expect tab.is_visible("Take it back")
+  expect_fit(tab)
+  press_all(tab, "r s right right down")
+  expect tab.is_visible("Next desk")
+  expect_fit(tab)
+}
+
+test "on a touch screen the controls are large enough for a finger, and stay in two rows" {
+  tab = open_blank_tab()
+  tab.add_touch_screen()
+  tab.visit("/")
+  for (width, height) in screens {
+    tab.resize(width, height)
+    expect tab.bounding_boxes(css(".controls button")).all(it => min(it.width, it.height) >= 44.0)
+    expect tab.bounding_box(css(".controls")).height < 3.0 * 44.0
+  }
+}
+
+test "the dialogs fit every screen" {
+  set_time_limit(120s)
+  tab = open_on_either_device("/")
+  tab.click(each("Desks", "How to play"))
+  for (width, height) in screens {
+    tab.resize(width, height)
+    box = tab.bounding_box(css("dialog"))
+    expect box.x >= 0.0 and box.x + box.width <= F64(width)
+    expect not tab.overflows_horizontally(css("dialog"))
+  }
+}
