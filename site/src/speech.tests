@@ -49,3 +49,10 @@ test "a report that still has a loose sheet isn't called whole" {
   expect said(tab) == "Chomp. That's some of the Budget, and it's that shape for good."
   expect tab.texts(css(".reports li")) == ["Budget: 2 pieces"]
 }
+
+test "the alert names every set that one bite has mixed" {
+  tab = open_tab("/?desk=15")
+  press_all(tab, "s s s up down up")
+  expect said(tab)
+    == "Report spoiled. I've stapled the Budget to the Minutes and the Pitch and the lunch menu."
+}
