@@ -3,7 +3,7 @@ import ./rules/desk { Desk, Refusal, moves_per_bite }
 import ./rules/level { Level }
 import ./rules/pile { Topic }
 import ./rules/play { Bite, Play }
-import ./rules/solver { Move }
+import ./rules/route { Move }
 import ./words { sheet_name }
 
 const small_talk: List<Text> = [

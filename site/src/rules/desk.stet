@@ -158,6 +158,13 @@ pub fn Desk.is_gathered(self, topic: Topic) -> Bool {
   @sheets.all(sheet => sheet.topic != topic or sheet.bundle == first.bundle)
 }
 
+pub fn Desk.is_lowest_in_bundle(self, sheet: Int) -> Bool {
+  require 0 <= sheet < @sheets.size
+  claim result == every below in 0..sheet { @sheets[below].bundle != @sheets[sheet].bundle }
+
+  not @sheets[..sheet].any(below => below.bundle == @sheets[sheet].bundle)
+}
+
 // The sets on this desk that have to be assembled.
 pub fn Desk.reports(self) -> List<Topic> {
   claim every topic: Topic {

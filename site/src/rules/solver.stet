@@ -1,11 +1,9 @@
 // Finds a shortest way to finish a desk, by A* search. It only moves by Desk.after, so a route
 // that it finds is one that a player can make.
-import ./desk { Desk, moves_per_bite }
+import ./desk { Desk }
 import ./grid { Direction }
-import ./pile { Topic, bundle_covers }
-
-// `sheet` is a position in the pile.
-pub data Move { sheet: Int, direction: Direction }
+import ./guess { fewest_moves_left }
+import ./route { Move }
 
 pub type Progress = searching | found(List<Move>) | hopeless
 
@@ -79,60 +77,10 @@ fn fingerprint(desk: Desk) -> Text {
 // One sheet stands for each bundle, since it makes no difference which of them is held.
 fn possible_moves(desk: Desk) -> List<Move> {
   var moves = List<Move>()
-  for sheet in lowest_of_each_bundle(desk) {
+  for sheet in 0..desk.sheets.size {
+    if not desk.is_lowest_in_bundle(sheet) { continue }
     for direction in Direction.all { moves.push(Move { sheet, direction }) }
   }
 
   moves
-}
-
-fn lowest_of_each_bundle(desk: Desk) -> List<Int> {
-  var found = List<Int>()
-  for i, sheet in desk.sheets {
-    if not desk.sheets[..i].any(below => below.bundle == sheet.bundle) { found.push(i) }
-  }
-
-  found
-}
-
-// This has to guess low, or the route that's found may not be the shortest. Each unfinished report
-// needs a bite of its own.
-pub fn fewest_moves_left(desk: Desk) -> Int {
-  reports = Topic.all.count(topic => needs_stapling(desk, topic))
-  if reports == 0 { return 0 }
-  slides = Topic.all.sum(topic => slides_to_clear(desk, topic)) - 1  // The last report can stay.
-  first_bite = desk.moves_until_bite()
-  later_bites = max(reports - 1, (slides - first_bite).ceil_div(moves_per_bite))
-  first_bite + later_bites * moves_per_bite
-}
-
-// The fewest slides that get a set stapled, if it needs that, and then out of the jaws. One may do
-// for several menus, since a bite can join them first.
-fn slides_to_clear(desk: Desk, topic: Topic) -> Int {
-  (sheets, jaws) = (desk.sheets, desk.surface.jaws)
-  if not needs_stapling(desk, topic) {
-    return if sheets.any(sheet => sheet.topic == topic and sheet.area.covers(jaws)) { 1 } else { 0 }
-  }
-
-  var slides = 1
-  for sheet in lowest_of_each_bundle(desk) {
-    if sheets[sheet].topic == topic { slides += steps_to_jaws(desk, sheet) }
-  }
-
-  slides
-}
-
-// The fewest slides after which a sheet, or one that's stapled to it, is in the jaws.
-fn steps_to_jaws(desk: Desk, sheet: Int) -> Int {
-  (bundle, jaws) = (desk.sheets[sheet].bundle, desk.surface.jaws)
-  var nearest = desk.sheets[sheet].area.steps_to(jaws)
-  for other in desk.sheets {
-    if other.bundle == bundle { nearest = min(nearest, other.area.steps_to(jaws)) }
-  }
-
-  nearest
-}
-
-fn needs_stapling(desk: Desk, topic: Topic) -> Bool {
-  topic != :lunch and not desk.is_gathered(topic)
 }

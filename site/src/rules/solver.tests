@@ -2,7 +2,7 @@ import ./brute_force { has_finish_within }
 import ./clutter { Kind, Thing }
 import ./desk { Surface }
 import ./grid { Area, Square }
-import ./pile { Sheet }
+import ./pile { Sheet, Topic }
 
 const surface = Surface { width: 4, height: 3, jaws: Square { x: 1, y: 1 } }
 

@@ -1,0 +1,21 @@
+// Routes, and what it means for one to finish a desk.
+import ./desk { Desk }
+import ./grid { Direction }
+
+// `sheet` is a position in the pile.
+pub data Move { sheet: Int, direction: Direction }
+
+// The desk after a move, or none if the move is refused.
+pub fn made(desk: Desk, move: Move) -> Desk? {
+  if not (0 <= move.sheet < desk.sheets.size) { return none }
+  next = desk.after(move.sheet, move.direction) catch _ { return none }
+  next
+}
+
+// Whether a player can make each of these moves in turn, and has then finished the desk.
+pub spec fn finishes(desk: Desk, route: [Move]) -> Bool {
+  claim if result { desk.outcome() != :spoiled }
+
+  move = route.first() else return desk.outcome() == :finished
+  made(desk, move) is some(next) and finishes(next, route[1..])
+}
