@@ -6,6 +6,7 @@ import ./desk { Desk, Surface }
 import ./grid { Area, Square }
 import ./level { Level }
 import ./pile { Topic }
+import ./route { Move, is_shortest }
 import ./solver { Search }
 
 const in_trays: List<List<Topic>> = [
@@ -61,11 +62,16 @@ const deals_thrown_back: List<Int> = [
 const effort_for_par = 10_000
 
 pub fn overtime_level(number: Int) -> Level {
+  // Some route finishes it in par, and none does in fewer.
+  claim any route: List<Move> {
+    is_shortest(result.start, route) and route.size == result.par
+  }
+
   start = kept_deal(number)
   var search = Search(start)
-  :found(route) = search.advance(effort_for_par) else panic("desk {number} has no finish")
+  :found(shortest) = search.advance(effort_for_par) else panic("desk {number} has no finish")
   greeting = greetings[number % greetings.size]
-  Level { title: "After hours", greeting, par: route.size, start }
+  Level { title: "After hours", greeting, par: shortest.size, start }
 }
 
 fn kept_deal(number: Int) -> Desk {

@@ -7,6 +7,14 @@ pub data Move { sheet: Int, direction: Direction }
 
 // The desk after a move, or none if the move is refused.
 pub fn made(desk: Desk, move: Move) -> Desk? {
+  claim if 0 <= move.sheet < desk.sheets.size {
+    (result is not none) == (desk.after(move.sheet, move.direction) succeeds)
+  }
+
+  claim if result is some(moved) {
+    0 <= move.sheet < desk.sheets.size and moved == desk.after(move.sheet, move.direction)
+  }
+
   if not (0 <= move.sheet < desk.sheets.size) { return none }
   next = desk.after(move.sheet, move.direction) catch _ { return none }
   next
@@ -18,4 +26,10 @@ pub spec fn finishes(desk: Desk, route: [Move]) -> Bool {
 
   move = route.first() else return desk.outcome() == :finished
   made(desk, move) is some(next) and finishes(next, route[1..])
+}
+
+pub spec fn is_shortest(desk: Desk, route: [Move]) -> Bool {
+  finishes(desk, route) and every other: List<Move> {
+    if finishes(desk, other) { route.size <= other.size }
+  }
 }

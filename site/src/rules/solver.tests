@@ -83,8 +83,8 @@ table topics_in(tray: Tray) -> List<Topic> {
   :two_reports_and_a_menu     => [:pitch, :budget, :lunch, :budget, :pitch]
 }
 
-type Position = Int where 0 <= it < 5
-type Opening = List<(Position, Direction)> where it.size <= 12
+type Pick = Int where 0 <= it < 5
+type Opening = List<(Pick, Direction)> where it.size <= 12
 
 // A hint starts from the middle of a game, where sheets may be joined and the bite may be near.
 test "the route from any position is as short as any" (
