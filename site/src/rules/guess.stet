@@ -41,8 +41,6 @@ fn slides_to_jaws(desk: Desk) -> Int {
 
   var slides = 0
   for i, sheet in desk.sheets {
-    invariant slides == travel(desk.sheets, desk.surface.jaws, i)
-
     if desk.is_lowest_in_bundle(i) and needs_stapling(desk, sheet.topic) {
       slides += steps_to_jaws(desk, i)
     }
@@ -58,9 +56,7 @@ fn steps_to_jaws(desk: Desk, sheet: Int) -> Int {
 
   (bundle, jaws) = (desk.sheets[sheet].bundle, desk.surface.jaws)
   var steps = desk.sheets[sheet].area.steps_to(jaws)
-  for i, other in desk.sheets {
-    invariant steps == nearest(desk.sheets, jaws, sheet, i)
-
+  for other in desk.sheets {
     if other.bundle == bundle { steps = min(steps, other.area.steps_to(jaws)) }
   }
 
@@ -75,7 +71,5 @@ pub proof fn guess_is_low(desk: Desk, route: [Move]) {
   if route.first() is some(move) and made(desk, move) is some(next) {
     guess_is_low(next, route[1..])
     guess_falls_by_one(desk, move, next)
-  } else {
-    prove every topic: Topic { not is_scattered(desk.sheets, topic) }
   }
 }

@@ -22,6 +22,7 @@ spec fn slides_left(sheets: [Sheet], jaws: Square) -> Int {
   travel(sheets, jaws, sheets.size) + visitors(sheets, jaws) - 1
 }
 
+// How many sets are in the jaws, or have to go there.
 spec fn visitors(sheets: [Sheet], jaws: Square) -> Int {
   Topic.all.count(topic => is_scattered(sheets, topic) or is_over(sheets, jaws, topic))
 }
@@ -80,6 +81,7 @@ spec fn share(sheets: [Sheet], jaws: Square, sheet: Int) -> Int {
   if is_charged { nearest(sheets, jaws, sheet, sheets.size) } else { 0 }
 }
 
+// The slides that bring the bundles of the first `count` sheets to the jaws.
 spec fn travel(sheets: [Sheet], jaws: Square, count: Int) -> Int {
   require 0 <= count <= sheets.size
 
@@ -146,12 +148,12 @@ proof fn slide_saves_one_step(
     last = count - 1
     slide_saves_one_step(before, after, jaws, held, last)
     slide_keeps_reports(before, after, jaws, held)
-    prove is_lowest(after, last) == is_lowest(before, last)
     step = if before[last].bundle == before[held].bundle { 1 } else { 0 }
     prove nearest(before, jaws, last, before.size) <= nearest(after, jaws, last, after.size) + step
   }
 }
 
+// A slide brings a bundle nearer or takes a set out of the jaws, and only one of those counts.
 proof fn slide_saves_one(before: [Sheet], after: [Sheet], jaws: Square, held: Int) {
   require is_slide(before, after, jaws, held) and is_unspoiled(before)
   claim reports_left(after) == reports_left(before)
@@ -177,16 +179,9 @@ proof fn bite_saves_no_step(before: [Sheet], after: [Sheet], jaws: Square, count
       }
 
       prove is_lowest(after, last)
-      prove is_scattered(after, after[last].topic)
       prove nearest(before, jaws, last, before.size) <= nearest(after, jaws, last, after.size)
     }
   }
-}
-
-proof fn bite_has_one_set(before: [Sheet], after: [Sheet], jaws: Square, a: Topic, b: Topic) {
-  require is_bite(before, after, jaws) and is_unspoiled(after)
-  require is_over(after, jaws, a) and is_over(after, jaws, b)
-  claim a == b
 }
 
 proof fn bite_gathers_in_jaws(before: [Sheet], after: [Sheet], jaws: Square, topic: Topic) {
@@ -195,11 +190,7 @@ proof fn bite_gathers_in_jaws(before: [Sheet], after: [Sheet], jaws: Square, top
   claim is_over(after, jaws, topic) == is_over(before, jaws, topic)
 }
 
-proof fn no_travel_when_gathered(sheets: [Sheet], jaws: Square, count: Int) {
-  require 0 <= count <= sheets.size and every topic: Topic { not is_scattered(sheets, topic) }
-  claim travel(sheets, jaws, count) == 0
-}
-
+// A report that a bite gathers is in the jaws, so it still has to leave them.
 proof fn bite_saves_one_report(before: [Sheet], after: [Sheet], jaws: Square) {
   require is_bite(before, after, jaws) and is_unspoiled(after)
   claim reports_left(before) <= reports_left(after) + 1
@@ -211,8 +202,6 @@ proof fn bite_saves_one_report(before: [Sheet], after: [Sheet], jaws: Square) {
     every b: Topic {
       if is_over(after, jaws, a) and is_over(after, jaws, b) { a == b }
     }
-  } by {
-    bite_has_one_set(before, after, jaws, a, b)
   }
 
   prove every topic: Topic {
@@ -221,8 +210,6 @@ proof fn bite_saves_one_report(before: [Sheet], after: [Sheet], jaws: Square) {
   } by {
     bite_gathers_in_jaws(before, after, jaws, topic)
   }
-
-  if reports_left(after) == 0 { no_travel_when_gathered(after, jaws, after.size) }
 }
 
 proof fn bitten_is_a_bite(before: [Sheet], after: [Sheet], jaws: Square) {
@@ -242,11 +229,11 @@ proof fn guess_falls_by_one(desk: Desk, move: Move, next: Desk) {
 
   (jaws, moved) =
     (desk.surface.jaws, slid(desk.sheets, desk.sheets[move.sheet].bundle, move.direction))
-  prove is_unspoiled(desk.sheets) and is_unspoiled(next.sheets)
+
+  // A move is a slide, and then perhaps a bite.
   prove is_slide(desk.sheets, moved, jaws, move.sheet)
   slide_saves_one(desk.sheets, moved, jaws, move.sheet)
   if next.moves % 3 == 0 {
-    prove next.sheets == bitten(moved, jaws)
     bitten_is_a_bite(moved, next.sheets, jaws)
     bite_saves_one_report(moved, next.sheets, jaws)
   } else {
