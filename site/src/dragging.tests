@@ -23,6 +23,15 @@ test "a drag makes a move for each square, and none once it's let go" {
   expect figures(tab).starts_with("Moves 2,")
 }
 
+test "a sheet follows a drag down, and back up" {
+  tab = open_tab("/")
+  press_at(tab, 0.5, 0.5)
+  point(tab, 0.5, 1.5)
+  expect sheet_at(tab, "Budget 1") == "0,1"
+  point(tab, 0.5, 0.5)
+  expect sheet_at(tab, "Budget 1") == "0,0" and figures(tab).starts_with("Moves 2,")
+}
+
 test "a shaky hand spends no moves" {
   tab = open_tab("/")
   press_at(tab, 0.9, 0.9)

@@ -24,7 +24,7 @@ test "a hint picks a sheet and points the way, but doesn't move it" {
 
 test "doing what the hints say makes par" {
   set_time_limit(120s)
-  (number, par) = each((4, 9), (10, 15))
+  (number, par) = each((4, 9), (10, 15), (299, 9))
   tab = open_tab("/?desk={number}")
   for _ in 0..par {
     ask_and_wait(tab)
@@ -49,4 +49,12 @@ test "a hint says so if the desk can no longer be finished" {
   press_all(tab, "left s right")
   ask_and_wait(tab)
   expect said(tab).starts_with("It can't be finished from here.") and tab.count(css(".arrow")) == 0
+}
+
+test "asking for a hint once the game has ended does nothing" {
+  tab = open_tab("/")
+  press_all(tab, each("right right down", "w up right right"))
+  before = tab.screen()
+  tab.press("h")
+  expect tab.screen() == before and tab.count(css(".arrow")) == 0
 }

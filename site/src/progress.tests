@@ -60,3 +60,14 @@ test "two tabs that play at the same time keep each other's scores" {
   press_all(other, "s down")
   expect one.stored(:local, "best-scores") == `{"best":[[1,3],[3,6]]}`
 }
+
+test "the last desk is scored under its own number, and leads nowhere" {
+  tab = open_tab("/?desk=500")
+  press_all(
+    tab,
+    "left left w w right w w left left up s s left w right right w w right left left n",
+  )
+  expect figures(tab) == "Moves 12, Par 12, Best 12, Bite in –"
+  expect tab.stored(:local, "best-scores") == `{"best":[[500,12]]}`
+  expect tab.address() == "/?desk=500" and not tab.is_visible("Next desk")
+}

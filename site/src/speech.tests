@@ -56,3 +56,9 @@ test "the alert names every set that one bite has mixed" {
   expect said(tab)
     == "Report spoiled. I've stapled the Budget to the Minutes and the Pitch and the lunch menu."
 }
+
+test "shoving something at the stapler is refused for that reason" {
+  tab = open_tab("/?desk=19")
+  tab.press("right")
+  expect said(tab) == "Don't shove things at me. It doesn't count as a move."
+}
