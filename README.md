@@ -32,41 +32,62 @@ It's written in Stet, whose pages are experimental. It has only been tried in Ch
 The brief left these open, so they were decided here.
 
 - A refused move doesn't count toward the bite, and there's no way to pass.
-- Undo takes back a whole move, with its bite. It's the only way that a staple comes out.
+- Undo takes back a whole move, with its bite. It's the only way that a staple comes out. It
+  remembers the last 1,000 steps, and a restart is one of them.
 - The lunch menu is a set, but not a report. Two menus needn't be joined, and it's harmless if they
   are.
 - Par is the fewest moves possible, and earns three stars. One bite more earns two, and any other
   finish earns one. Hints and undo cost nothing.
 - A drag ends at a bite that joins sheets, since what's held may have changed shape.
 - A reload starts the open desk again.
+- A number always names the same desk, since scores and addresses go by it. So if a change makes a
+  desk differ from published_desks.txt, mend the change and not the file.
 
 ## What's proved, and what's only tested
 
-**Proved,** for every desk and every move that doesn't panic, as one would if a number overflowed:
+**Proved,** for every desk, and every call that ends without a panic, such as an overflow:
 
-- Rules 1 to 5 (`Desk.after` and `Desk.outcome` in site/src/rules/desk.stet). Sheets start loose,
-  and a desk is only spoiled by a bite that has two different sets in the jaws.
+- Rules 1 to 5 (`Desk.after` and `Desk.outcome` in site/src/rules/desk.stet). Only a bite ends a
+  game, and it only spoils one if two different sets are in the jaws.
 - Rule 6: a thing moves just if the bundle, or another thing that moves, comes onto its square.
-- Rule 7, both ways: while the game is on, a move is refused just if one of those would happen. No
-  two things ever share a square. Which reason the stapler gives is only tested, as are the shapes
-  of the desk and the stapler that the rule is measured against.
-- Noting a finish keeps the better score, and loses no other desk's.
+- Rule 7, both ways: while the game is on, a move is refused just if one of those would happen, and
+  the reason that's given is a true one. No two things ever share a square.
+- A desk starts with just the surface, loose sheets, mugs and erasers that it was given. Laying it
+  out is refused just if they don't fit.
+- The layers at a square are exactly the sheets that cover it, in the pile's order. A bite that
+  catches paper adds one staple, in the jaws and on the top sheet there, and no move alters the
+  earlier ones.
+- If the solver finds a route, a player can make it, it finishes the desk, and no route is shorter.
+  If it calls a desk hopeless, no route finishes it (`Search.advance` in site/src/rules/solver.stet).
+  That covers hints from any position. It isn't proved that the solver gets to an answer.
+- An overtime desk's par is the fewest moves that finish it.
+- A finish in par earns three stars, one bite more earns two, and any longer one earns one.
+- Noting a finish keeps the better score for that desk, and changes no other desk's.
+
+The proofs stop at site/src/rules. None says that the page passes the rules the right values, or
+shows what they return.
 
 **Only tested:**
 
-- That each par is the fewest moves. The solver is compared with a brute-force search on small
-  desks, and then solves all 500. Hints come from the same solver, which gives up, and says so,
-  after trying 50,000 positions.
-- All that the page shows and does. That includes the announcement of a spoiled report, the
-  drawing, dragging, the keys, undo, stars and saving.
+- That the week's fifteen pars, which are written by hand, are the solver's. All 500 pars are also
+  checked by a plain search that shares only the rules with it.
+- That the solver finishes each overtime desk. That's also checked whenever one is opened, and the
+  page panics if it doesn't.
+- That each number names the desk that it always has. All 500 layouts and pars are compared with
+  site/src/rules/published_desks.txt.
+- All that the page shows and does. The announcement of a spoiled report, the drawing and the panel
+  are compared with a model after every move, undo, redo, restart and reload of fourteen drawn
+  games. Dragging, hints, saving, the stapler's other remarks and which way is up have examples.
+- That the page fits six screens from 320 to 1180 pixels wide, with a touch screen and without.
 
-No test listens to the sounds or watches the animations.
+No test listens to the sounds or watches the animations. None sees a hint give up either, as it does
+after trying 50,000 positions.
 
 ## The code
 
-All of it is in site/src. rules/ has the rules, the desks and the solver, with no vars or views.
-game.stet holds the game that's being played. picture/ draws the desk in SVG, and panel/ and
-dialogs/ are the HTML around it.
+All of it is in site/src. rules/ has the rules, the desks and the solver, with no vars or views, and
+rules/proofs/ has the solver's lemmas. game.stet holds the game that's being played. picture/ draws
+the desk in SVG, and panel/ and dialogs/ are the HTML around it.
 
 The page uses Stet's look, icons, dialog, tooltips, shortcuts and undo. It leaves out these parts.
 
