@@ -76,3 +76,19 @@ test "the dialogs fit every screen" {
     expect not tab.overflows_horizontally(css("dialog"))
   }
 }
+
+test "a phone that's held sideways can be scrolled past the desk to the controls" {
+  tab = open_blank_tab()
+  tab.add_touch_screen()
+  tab.visit("/")
+  tab.resize(667, 375)
+  for _ in 0..3 {
+    scrolled = -tab.bounding_box(css("html")).y
+    tab.finger_down(css("html"), 40.0, scrolled + 350.0)
+    tab.finger_move(css("html"), 40.0, scrolled + 50.0)
+    tab.finger_up()
+  }
+
+  undo = tab.bounding_box("Undo")
+  expect undo.y + undo.height <= 375.0
+}
