@@ -7,6 +7,9 @@ with test_tabs
 // These include the widths on either side of where the panel moves under the desk.
 const screens = [(320, 640), (390, 844), (736, 414), (740, 360), (820, 1180), (1180, 820)]
 
+// The pixels that a fingertip needs, each way.
+const finger = 44.0
+
 fn open_on_either_device(address: Str) -> BrowserTab {
   tab = open_blank_tab()
   if each(false, true) { tab.add_touch_screen() }
@@ -60,8 +63,8 @@ test "on a touch screen the controls are large enough for a finger, and stay in 
   tab.visit("/")
   for (width, height) in screens {
     tab.resize(width, height)
-    expect tab.bounding_boxes(css(".controls button")).all(it => min(it.width, it.height) >= 44.0)
-    expect tab.bounding_box(css(".controls")).height < 3.0 * 44.0
+    expect tab.bounding_boxes(css(".controls button")).all(it => min(it.width, it.height) >= finger)
+    expect tab.bounding_box(css(".controls")).height < 3.0 * finger
   }
 }
 
@@ -91,4 +94,21 @@ test "a phone that's held sideways can be scrolled past the desk to the controls
 
   undo = tab.bounding_box("Undo")
   expect undo.y + undo.height <= 375.0
+}
+
+// A finger on the desk drags paper, so the page can only be scrolled from somewhere else. These
+// desks have the three sizes that there are.
+test "the whole desk can be seen at once, and leaves a finger room to scroll" {
+  set_time_limit(120s)
+  tab = open_on_either_device("/?desk={each(1, 7, 15)}")
+  for width in [320, 390, 568, 667, 736, 740, 932, 1400] {
+    for height in [280, 375, 480, 640, 900] {
+      if max(width, height) < 480 { continue }  // No phone is that small both ways.
+      tab.resize(width, height)
+      desk = tab.bounding_box(css(".board"))
+      (spare_width, spare_height) = (F64(width) - desk.width, F64(height) - desk.height)
+      expect spare_width >= 0.0 and spare_height >= 0.0
+      expect max(spare_width / 2.0, spare_height) >= finger
+    }
+  }
 }
