@@ -1,6 +1,7 @@
-/* The desk is as wide as it can be without making the page scroll. */
+/* The desk is as wide as it can be without making the page scroll, but no narrower than on a small
+   phone, which the speech bubble needs. */
 .office {
-  --desk-width: clamp(22rem, (100dvh - 10rem) * var(--aspect), 60rem);
+  --desk-width: clamp(19rem, (100dvh - 10rem) * var(--aspect), 60rem);
   max-width: calc(var(--desk-width) + 24.5rem);
   margin-inline: auto;
   padding: 0.6rem 1.25rem 0.8rem;
@@ -29,6 +30,7 @@ h2 { margin: 0; font: 700 1.25rem var(--font-heading); }
   .office { padding-inline: 0.5rem; }
   main { flex-direction: column; align-items: stretch; gap: 0.6rem; }
   .stage, aside { flex: none; }
+  .stage { align-self: center; width: min(100%, var(--desk-width)); }
   aside { gap: 0.5rem; padding: 0.7rem; }
   hgroup { display: flex; flex-direction: row-reverse; align-items: baseline; justify-content: space-between; }
   h2 { font-size: 1.05rem; }
