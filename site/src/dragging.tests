@@ -122,3 +122,14 @@ test "only the latest finger drags" {
   tab.finger_move(css(".board"), 50, 350, finger: 2)
   expect sheet_at(tab, "Lunch menu") == "0,2" and figures(tab).starts_with("Moves 1,")
 }
+
+// A test's own mouse never loses a release, as a real one does to a context menu. So this makes the
+// next thing that the page would hear.
+fn move_with_no_button_down(tab: BrowserTab) { tab.fire_event(css(".board"), "pointermove") }
+
+test "a sheet doesn't follow a mouse whose button came up unheard" {
+  tab = open_tab("/")
+  press_at(tab, 3.5, 3.5)
+  move_with_no_button_down(tab)
+  expect sheet_at(tab, "Budget 2") == "3,2" and figures(tab).starts_with("Moves 0,")
+}
