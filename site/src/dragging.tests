@@ -133,3 +133,34 @@ test "a sheet doesn't follow a mouse whose button came up unheard" {
   move_with_no_button_down(tab)
   expect sheet_at(tab, "Budget 2") == "3,2" and figures(tab).starts_with("Moves 0,")
 }
+
+type Ending = released | released_off_the_desk | canceled | unheard
+
+test "however a drag ends, the pointer changes nothing more until it's pressed again" {
+  set_time_limit(120s)
+  (ending, squares) = (each(Ending.all), each(0, 1))
+  tab = open_tab("/")
+  press_at(tab, 3.5, 3.5)
+  x = 3.5 - F64(squares)
+  point(tab, x, 3.5)
+  before = (tab.attribute(css(".board"), "aria-label"), figures(tab), picked(tab))
+  match ending {
+    :released => tab.pointer_up()
+    :released_off_the_desk => {
+      point(tab, x, 5.5)
+      tab.pointer_up()
+    }
+    :canceled => tab.fire_event(css(".board"), "pointercancel")
+    :unheard => move_with_no_button_down(tab)
+  }
+
+  for (across, down) in [(0.5, 0.5), (5.5, 0.5), (5.5, 4.5), (0.5, 4.5)] {
+    point(tab, across, down)
+    expect (tab.attribute(css(".board"), "aria-label"), figures(tab), picked(tab)) == before
+  }
+
+  if ending is :canceled | :unheard { tab.pointer_up() }
+  press_at(tab, 0.5, 0.5)
+  point(tab, 1.5, 0.5)
+  expect sheet_at(tab, "Budget 1") == "1,0" and figures(tab).starts_with("Moves {squares + 1},")
+}
