@@ -1,4 +1,5 @@
 // Dragging a sheet with a mouse or a finger. Each square that it crosses is a move.
+import browser
 import ./game
 import ./picture/pull { Point, point_under, pulls }
 import ./rules/grid { Direction }
@@ -23,6 +24,9 @@ pub fn grab(event: PointerEvent) {
 }
 
 pub fn pull(event: PointerEvent) {
+  // There's no release to hear if a context menu takes it, or if another button is still down.
+  if not is_pressed(event) { return let_go(event) }
+
   pointer = point_under(event, game.desk.surface)
   while grip_of(event) is some(grip) {
     directions = pulls(grip.anchor, pointer)
@@ -35,6 +39,12 @@ pub fn pull(event: PointerEvent) {
     // What's held may just have changed shape, so the player gets to look before going on.
     if game.play.bite == :joined { @grip = none }
   }
+}
+
+// Whether the main button is down, as it is for a finger or a pen that's on the screen.
+fn is_pressed(event: PointerEvent) -> Bool {
+  heard = browser.event_of(event.handle)?.as<MouseEvent>() else return false
+  heard.buttons & 1 == 1
 }
 
 fn slide_first_that_fits(directions: [Direction]) -> Direction? {
