@@ -58,3 +58,14 @@ test "asking for a hint once the game has ended does nothing" {
   tab.press("h")
   expect tab.screen() == before and tab.count(css(".arrow")) == 0
 }
+
+test "bumping into the edge while a hint is worked out doesn't hide that the desk is hopeless" {
+  set_time_limit(120s)
+  tab = open_tab("/?desk=244")
+  press_all(tab, "s right s s right w right w w down down h")
+  expect said(tab).starts_with("Hang on.")
+  tab.press("down")
+  expect said(tab).starts_with("That's the edge of the desk.")
+  wait(10s)
+  expect said(tab).starts_with("It can't be finished from here.")
+}
