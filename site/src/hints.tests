@@ -69,3 +69,22 @@ test "bumping into the edge while a hint is worked out doesn't hide that the des
   wait(10s)
   expect said(tab).starts_with("It can't be finished from here.")
 }
+
+// After `keys`, the answer takes several frames to find, and the picked sheet can't go `blocked`.
+table Answer | desk: Int | blocked: Str | words: Str    | keys: Str {
+  route      | 14        | "right"      | "in 18 moves" | "s w"
+  hopeless   | 244       | "down"       | "I checked."  | "s right s s right w right w w down down"
+  stumped    | 349       | "right"      | "can't see"   | "s s up s left s s right w w right left w down"
+}
+
+test "a hint's answer is told, whatever the player tries meanwhile that changes nothing" {
+  set_time_limit(120s)
+  answer = each(Answer.all)
+  tab = open_tab("/?desk={answer.desk}")
+  press_all(tab, "{answer.keys} h")
+  expect said(tab).starts_with("Hang on.")
+  before = figures(tab)
+  press_all(tab, each("y n", answer.blocked, "{answer.blocked} h"))
+  expect becomes_true(10s, () => said(tab).contains(answer.words))
+  expect figures(tab) == before
+}
