@@ -23,7 +23,6 @@ pub action ask() {
   restart if running
 
   if game.outcome != :playing { return }
-  game.forget_refusal()
   var search = Search(game.desk)
   give(:thinking)
   for _ in 0..patience {
@@ -43,4 +42,7 @@ pub action ask() {
   give(:stumped)
 }
 
-fn give(take given: Advice) { @latest = (game.version, given) }
+fn give(take given: Advice) {
+  game.forget_refusal()  // Or the stapler would go on explaining that instead.
+  @latest = (game.version, given)
+}
