@@ -16,6 +16,13 @@ pub table Direction | dx: Int | dy: Int {
 claim every direction: Direction { direction.dx.abs() + direction.dy.abs() == 1 }
 
 pub fn Square.step(self, direction: Direction) -> Square {
+  claim result == match direction {
+    :up => Square { ..self, y: @y - 1 }
+    :down => Square { ..self, y: @y + 1 }
+    :left => Square { ..self, x: @x - 1 }
+    :right => Square { ..self, x: @x + 1 }
+  }
+
   Square { x: @x + direction.dx, y: @y + direction.dy }
 }
 
@@ -26,6 +33,9 @@ pub fn Square.step_back(self, direction: Direction) -> Square {
 }
 
 pub fn Area.step(self, direction: Direction) -> Area {
+  claim Square { x: result.x, y: result.y } == Square { x: @x, y: @y }.step(direction)
+  claim result.width == @width and result.height == @height
+
   Area { ..self, x: @x + direction.dx, y: @y + direction.dy }
 }
 
