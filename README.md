@@ -39,7 +39,8 @@ The brief left these open, so they were decided here.
 - Par is the fewest moves possible, and earns three stars. One bite more earns two, and any other
   finish earns one. Hints and undo cost nothing.
 - A drag ends at a bite that joins sheets, since what's held may have changed shape.
-- A reload starts the open desk again.
+- A reload starts the open desk again, and so does leaving it for another and coming back.
+- A hint gives up, and says so, after trying 50,000 positions.
 - A number always names the same desk, since scores and addresses go by it. So if a change makes a
   desk differ from published_desks.txt, mend the change and not the file.
 
@@ -78,10 +79,11 @@ shows what they return.
 - All that the page shows and does. The announcement of a spoiled report, the drawing and the panel
   are compared with a model after every move, undo, redo, restart and reload of fourteen drawn
   games. Dragging, hints, saving, the stapler's other remarks and which way is up have examples.
-- That the page fits six screens from 320 to 1180 pixels wide, with a touch screen and without.
+- That nothing sticks out sideways on six screens from 320 to 1180 pixels wide, with a touch screen
+  and without. On 36 screens, from 280 pixels high, the whole desk can be seen at once and leaves a
+  finger room to scroll.
 
-No test listens to the sounds or watches the animations. None sees a hint give up either, as it does
-after trying 50,000 positions.
+No test listens to the sounds or watches the animations.
 
 ## The code
 
