@@ -1,8 +1,20 @@
 // That a player with a touch screen can see what the stapler says, and the game that it's about.
+import random
 import test_tabs { BoundingBox, BrowserTab, becomes_true, css, open_blank_tab }
-import ./helpers { said }
+import ./helpers { press_all, said }
+import ./rules/catalog { level_numbered }
+import ./rules/solver { Search }
+import ./rules/grid { Direction }
 
 with test_tabs
+
+// The smallest screens that have to show the whole game, upright and sideways.
+const tightest: List<(Int, Int)> = [(360, 640), (667, 375)]
+
+const too_small: List<(Int, Int)> = [(320, 480), (360, 560), (568, 280), (640, 300), (740, 280)]
+
+// The pixels that a fingertip needs, each way.
+const finger = 44.0
 
 data Phone { tab: BrowserTab, width: Int, height: Int }
 
@@ -13,6 +25,11 @@ fn Phone.new(screen: (Int, Int), desk: Int) -> Phone {
   tab.resize(screen.0, screen.1)
   tab.visit("/?desk={desk}")
   Phone { tab, width: screen.0, height: screen.1 }
+}
+
+fn Phone.resize(edit self, width: Int, height: Int) {
+  (@width, @height) = (width, height)
+  @tab.resize(width, height)
 }
 
 fn Phone.shows(self, box: BoundingBox) -> Bool {
@@ -29,6 +46,9 @@ fn Phone.expect_whole_game(self) {
   boxes = @tab.bounding_boxes(css(".speech, .board, .controls button, .layers button"))
   expect boxes.filter(box => not @shows(box)) == []
   for i, box in boxes { expect boxes[..i].filter(other => other.overlaps(box)) == [] }
+  expect @tab.bounding_boxes(css("main button")).filter(it => min(it.width, it.height) < finger)
+    == []
+  expect not @tab.overflows_horizontally(css("html, .speech, .layers button"))
 }
 
 fn ask_about_a_hopeless_desk(screen: (Int, Int)) -> Phone {
@@ -59,4 +79,88 @@ test "a phone that's held sideways shows the news of a spoiled report, and the w
 test "a phone that's too small for the whole game still shows a hint's words" {
   set_time_limit(120s)
   ask_about_a_hopeless_desk((320, 568)).expect_bubble()
+}
+
+// These have each size of desk, the tallest pile, the longest names and the longest announcement.
+table Standing | desk: Int | words: Str          | keys: Str {
+  refused      | 7         | "shoved onto paper" | "right right"
+  advised      | 299       | "if you must"       | "s right right w w right s s right h"
+  spoiled      | 15        | "and the Pitch and" | "s s s up down up"
+  finished     | 1         | "almost felt"       | "right right down"
+}
+
+fn Phone.at(standing: Standing) -> Phone {
+  phone = Phone(tightest[0], standing.desk)
+  press_all(phone.tab, standing.keys)
+  expect becomes_true(30s, () => said(phone.tab).contains(standing.words))
+  phone
+}
+
+// The sizes include those on either side of each change of layout.
+test "the whole game is in view on every screen that's large enough" {
+  set_time_limit(300s)
+  var phone = Phone.at(each(Standing.all))
+  for width in [360, 412, 540, 639, 640, 667, 736, 737, 844, 920, 1024, 1366] {
+    for height in [375, 430, 560, 639, 640, 641, 768, 769, 1024] {
+      if not tightest.any(((across, down)) => width >= across and height >= down) { continue }
+      phone.resize(width, height)
+      phone.expect_whole_game()
+    }
+  }
+}
+
+test "the bubble is in full view wherever the page is scrolled to, on a screen of any size" {
+  set_time_limit(300s)
+  var phone = Phone.at(each(Standing.all))
+  for (width, height) in too_small + tightest {
+    phone.resize(width, height)
+    for distance in [-2000.0, 40.0, 80.0, 160.0, 2000.0] {
+      phone.tab.scroll_by(css(".speech"), 0.0, distance)
+      phone.expect_bubble()
+    }
+  }
+}
+
+test "every desk's greeting is in view with the whole game" {
+  set_time_limit(300s)
+
+  // Overtime has four greetings and five sets of sheets, which come round in turn.
+  var phone = Phone(tightest[0], each(1..=20))
+  for (width, height) in tightest {
+    phone.resize(width, height)
+    phone.expect_whole_game()
+  }
+}
+
+// Nothing may move either, or a finger that's ready for its next tap would miss.
+fn Phone.tap_in_place(self, target: Str) {
+  places = css(".board, .controls button, .layers button")
+  before = @tab.bounding_boxes(places)
+  if not @tab.is_disabled(target) { @tab.tap(target) }
+  @expect_whole_game()
+  expect @tab.bounding_boxes(places) == before
+}
+
+fn pile_button(sheet: Int) -> Text { css(".layers li:nth-last-child({sheet + 1}) button") }
+
+test "the whole game stays in view through drawn taps, and then all the way to a finish" {
+  set_time_limit(300s)
+  number = each(4, 10, 299)
+  (phone, start) = (Phone(each(tightest), number), level_numbered(number).start)
+  var rng = random.stream(number, phone.width)
+  slides = Direction.all.map(direction => "Slide {direction.name}")
+  targets =
+    slides + slides + ["Undo", "Redo"] + List.filled_by(start.sheets.size, i => pile_button(i))
+  for _ in 0..25 { phone.tap_in_place(targets[rng.below(targets.size)]) }
+
+  phone.tap_in_place("Restart")
+  phone.tap_in_place("Hint")
+  var search = Search(start)
+  :found(route) = search.advance(50_000) else panic("desk {number} has no finish")
+  for move in route {
+    phone.tap_in_place(pile_button(move.sheet))
+    phone.tap_in_place("Slide {move.direction.name}")
+  }
+
+  expect said(phone.tab).starts_with("All filed.")
 }
