@@ -14,6 +14,11 @@ address names the desk, so it can be sent to a friend.
     stet test                         # runs the tests, many of them in Chromium
     stet release                      # writes the site to site/dist
 
+On a touch screen of at least 360 by 640 pixels upright, or 667 by 375 sideways, the speech bubble,
+the whole desk, the controls and the whole pile are in view together as the page opens. Those sizes
+are of the room that the browser gives the page. A smaller screen may have to be scrolled, and the
+bubble then stays in full view at the top.
+
 It's written in Stet, whose pages are experimental. It has only been tried in Chromium.
 
 ## Rules
@@ -82,6 +87,9 @@ shows what they return.
 - That nothing sticks out sideways on six screens from 320 to 1180 pixels wide, with a touch screen
   and without. On 36 screens, from 280 pixels high, the whole desk can be seen at once and leaves a
   finger room to scroll.
+- That the whole game is in view, with 44 pixels each way for every button in it. That's tried on 88
+  touch screens with four positions, and on the two smallest with every greeting and through six
+  drawn games. On seven small screens, the bubble stays in view however the page is scrolled.
 
 No test listens to the sounds or watches the animations.
 

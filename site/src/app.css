@@ -1,8 +1,14 @@
-/* The desk is as wide as it can be without making the page scroll, but no narrower than on a small
-   phone, which the speech bubble needs. */
+/* The desk is as wide as it can be without making the page scroll, once the rest has had the height
+   that's --taken. It stops shrinking at --least, unless it then wouldn't fit under the bubble. */
 .office {
-  --desk-width: clamp(19rem, (100dvh - 10rem) * var(--aspect), 60rem);
-  max-width: calc(var(--desk-width) + 24.5rem);
+  --taken: 10rem;
+  --least: 19rem;
+  --desk-width: min(
+    clamp(var(--least), (100dvh - var(--taken)) * var(--aspect), 60rem),
+    (100dvh - 6.6rem) * var(--aspect)
+  );
+  --stage-width: max(var(--desk-width), 20rem);
+  max-width: calc(var(--stage-width) + 24.5rem);
   margin-inline: auto;
   padding: 0.6rem 1.25rem 0.8rem;
   outline: none;
@@ -10,7 +16,8 @@
 
 main { display: flex; justify-content: center; align-items: start; gap: 1rem 2rem; }
 
-.stage { flex: 1; min-width: 0; container-type: inline-size; }
+.stage { position: sticky; top: 0; flex: 1; min-width: 0; container-type: inline-size; }
+.stage > :global(.board) { max-width: var(--desk-width); margin-inline: auto; }
 
 aside {
   display: grid;
@@ -26,12 +33,37 @@ aside {
 hgroup p, .how { margin: 0; color: var(--muted-foreground); font-size: 0.8rem; }
 h2 { margin: 0; font: 700 1.25rem var(--font-heading); }
 
-@media (max-width: 46rem) {
-  .office { padding-inline: 0.5rem; }
-  main { flex-direction: column; align-items: stretch; gap: 0.6rem; }
-  .stage, aside { flex: none; }
-  .stage { align-self: center; width: min(100%, var(--desk-width)); }
-  aside { gap: 0.5rem; padding: 0.7rem; }
+/* On a phone, either way up, the panel begins with what a player taps. */
+@media (max-width: 46rem), (any-pointer: coarse) and (height < 40rem) {
+  .office { padding: 0.2rem 0.5rem 0.5rem; }
+  aside { gap: 0.25rem; padding: 0.4rem; }
+  aside > :global(:is(.controls, .layers)) { order: -2; }
+  aside > :global(.figures) { order: -1; }
   hgroup { display: flex; flex-direction: row-reverse; align-items: baseline; justify-content: space-between; }
   h2 { font-size: 1.05rem; }
+}
+
+/* Upright, the panel goes under the desk, and both scroll under the bubble. */
+@media (max-width: 46rem) and (min-height: 40rem), (width < 40rem) {
+  :global(html) { scroll-padding-top: 6rem; }
+  .office { --taken: 25.8rem; --least: 15rem; max-width: none; }
+  main { display: block; container-type: inline-size; }
+  .stage { display: contents; container-type: normal; }
+  .stage > :global(.speech) { position: sticky; top: 0; z-index: 1; }
+  aside { margin-top: 0.25rem; }
+}
+
+/* Sideways, the toolbar goes over the panel, which leaves the whole height to the desk. */
+@media (min-width: 40rem) and (height < 40rem) and ((max-width: 46rem) or (any-pointer: coarse)) {
+  .office {
+    --taken: 0rem;
+    display: grid;
+    grid-template: auto 1fr / minmax(0, var(--stage-width)) 19.5rem;
+    justify-content: center;
+    align-items: start;
+    column-gap: 0.5rem;
+  }
+
+  main { display: contents; }
+  .stage { grid-area: 1 / 1 / span 2; }
 }

@@ -19,7 +19,7 @@
 .speech::after {
   content: "";
   position: absolute;
-  left: calc(var(--tail) - 8px);
+  left: calc(50% + (var(--tail) - 0.5) * min(100%, var(--desk-width)) - 8px);
   bottom: -10px;
   width: 16px;
   height: 16px;
@@ -32,10 +32,13 @@
 .spoiled { --fill: light-dark(#ffe3df, #4a1a17); --edge: light-dark(#b3241d, #ff8d7e); }
 .finished { --fill: light-dark(#e2f5e4, #17351f); --edge: light-dark(#23703a, #7fd197); }
 .words { flex: 1; }
+.ending { display: flex; align-items: center; gap: 0.75rem; }
 p { margin: 0; }
 strong { color: var(--edge); font-family: var(--font-heading); }
 
 @container (max-width: 32rem) {
-  .speech { flex-wrap: wrap; min-height: 4.9rem; font-size: 0.95rem; }
-  .words { flex-basis: 100%; }
+  .speech { gap: 0.4rem; min-height: 4.9rem; padding: 0.15rem 0.6rem; font-size: 0.95rem; }
+  .spoiled, .finished { font-size: 0.85rem; line-height: 1.25; }
+  .ending { flex-direction: column; gap: 0.2rem; }
+  button { padding-inline: 0.5rem; font-size: inherit; }
 }

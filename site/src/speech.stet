@@ -15,9 +15,9 @@ live comment: Text = if game.refusal is some(why) {
 
 pub view Speech() {
   live surface = game.desk.surface
-  live percent_across = (center(@surface.jaws).0 + side_margin) * 100 / picture_width(@surface)
+  live across = F64(center(@surface.jaws).0 + side_margin) / F64(picture_width(@surface))
 
-  <div class="speech {game.outcome.name}" style.--tail="{@percent_across}%">
+  <div class="speech {game.outcome.name}" style.--tail={@across}>
     <div class="words">
       <p role="alert">
         if game.outcome == :spoiled {
@@ -37,10 +37,12 @@ pub view Speech() {
     if game.outcome == :spoiled {
       <button class="primary" on.click={game.undo()}>"Take it back"</button>
     } else if game.outcome == :finished {
-      <StarRow earned={game.level.stars_for(game.desk.moves)}/>
-      if game.can_go_on {
-        <button class="primary" on.click={game.go_to_next_desk()}>"Next desk"</button>
-      }
+      <div class="ending">
+        <StarRow earned={game.level.stars_for(game.desk.moves)}/>
+        if game.can_go_on {
+          <button class="primary" on.click={game.go_to_next_desk()}>"Next desk"</button>
+        }
+      </div>
     }
   </div>
 }

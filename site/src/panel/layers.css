@@ -21,11 +21,16 @@ button[aria-pressed="true"] { box-shadow: 0 0 0 1px #23181a, 0 0 0 3.5px #ffb627
 .note { display: flex; align-items: center; gap: 0.15rem; font-size: 0.75rem; white-space: nowrap; }
 .caught { gap: 0.25em; padding: 0.05rem 0.45rem; border-radius: 1rem; background: #c22a23; color: #fff; }
 
-/* On a phone, two columns keep the whole pile close to the desk. */
-@media (max-width: 46rem) {
-  ol { display: block; columns: 2; column-gap: 0.4rem; }
-  li { padding-block: 0.15rem; break-inside: avoid; }
-  button { min-height: 2.3rem; gap: 0.2rem; }
-  .name { font-size: 0.82rem; line-height: 1.1; text-align: left; white-space: normal; }
+@media (any-pointer: coarse) {
+  button { min-height: 2.75rem; }
+}
+
+/* Where there's no room for a row each, three columns keep the whole pile in view with the desk. */
+@media (max-width: 46rem), (any-pointer: coarse) and (max-height: 48rem) {
+  h3 { margin-bottom: 0.3rem; line-height: 1; }
+  ol { grid-template-columns: repeat(3, minmax(0, 1fr)); }
+  button { flex-wrap: wrap; place-content: center start; gap: 0.1rem 0.3rem; min-height: 2.75rem; padding: 0 0 0 0.25rem; }
+  .name { flex-basis: 100%; font-size: 0.75rem; line-height: 1.1; text-align: left; white-space: normal; }
+  .note { line-height: 1.2; }
   .long { position: absolute; clip-path: inset(50%); width: 1px; overflow: hidden; }
 }
