@@ -1,0 +1,118 @@
+"""Drives the built site in a real Chromium, in real time, for the scripts beside this file."""
+import contextlib
+import functools
+import http.server
+import json
+import os
+import shutil
+import subprocess
+import tempfile
+import threading
+import time
+
+
+class QuietHandler(http.server.SimpleHTTPRequestHandler):
+    def log_message(self, *_):
+        pass
+
+
+@contextlib.contextmanager
+def browser(*flags):
+    handler = functools.partial(QuietHandler, directory=os.environ["SITE"])
+    server = http.server.ThreadingHTTPServer(("127.0.0.1", 0), handler)
+    threading.Thread(target=server.serve_forever, daemon=True).start()
+    program = os.environ.get("CHROME_PATH") or shutil.which("chromium") or "chrome"
+    with tempfile.TemporaryDirectory(ignore_cleanup_errors=True) as profile:
+        # Chromium takes commands on file 3, answers on file 4, and ends when the first is closed.
+        # Its sandbox can't start in a container, and it's only ever shown this site.
+        process = subprocess.Popen(
+            ["sh", "-c", 'exec "$@" 3<&0 4>&1 >/dev/null 2>&1', "sh", program, "--headless"]
+            + ["--no-sandbox", "--remote-debugging-pipe", f"--user-data-dir={profile}"]
+            + ["--disable-background-networking", *flags],
+            stdin=subprocess.PIPE,
+            stdout=subprocess.PIPE,
+        )
+        try:
+            yield Browser(process, f"http://127.0.0.1:{server.server_port}")
+        finally:
+            process.stdin.close()
+            process.wait(60)
+            server.shutdown()
+
+
+class Browser:
+    def __init__(self, process, origin):
+        self.process, self.origin, self.sent, self.unread = process, origin, 0, b""
+
+    def call(self, method, **parts):
+        self.sent += 1
+        command = {"id": self.sent, "method": method, **parts}
+        self.process.stdin.write(json.dumps(command).encode() + b"\0")
+        self.process.stdin.flush()
+        while True:
+            while b"\0" not in self.unread:
+                more = self.process.stdout.read1()
+                assert more, "Chromium has ended"
+                self.unread += more
+            line, self.unread = self.unread.split(b"\0", 1)
+            answer = json.loads(line)
+            if answer.get("id") == self.sent:
+                assert "error" not in answer, answer
+                return answer["result"]
+
+    @contextlib.contextmanager
+    def phone(self, desk, script):
+        """A page that nobody has touched yet. `script` runs in it before the page's own."""
+        target = self.call("Target.createTarget", params={"url": "about:blank"})
+        session = self.call("Target.attachToTarget", params={**target, "flatten": True})
+        phone = Phone(self, session)
+        phone.call("Page.enable")
+        phone.call("Page.addScriptToEvaluateOnNewDocument", source=script)
+        phone.call("Emulation.setTouchEmulationEnabled", enabled=True)
+        size = {"width": 390, "height": 844, "deviceScaleFactor": 1, "mobile": True}
+        phone.call("Emulation.setDeviceMetricsOverride", **size)
+        phone.call("Page.navigate", url=f"{self.origin}/?desk={desk}")
+        phone.wait_for("!!document.querySelector('.board')")
+        yield phone
+        self.call("Target.closeTarget", params=target)
+
+
+class Phone:
+    def __init__(self, browser, session):
+        self.browser, self.session = browser, session
+
+    def call(self, method, **params):
+        return self.browser.call(method, params=params, **self.session)
+
+    def value(self, code):
+        answer = self.call("Runtime.evaluate", expression=code, returnByValue=True, awaitPromise=True)
+        assert "exceptionDetails" not in answer, answer
+        return answer["result"].get("value")
+
+    def wait_for(self, condition):
+        deadline = time.monotonic() + 30
+        while not self.value(condition):
+            assert time.monotonic() < deadline, f"never true: {condition}"
+            time.sleep(0.02)
+
+    def box(self, selector):
+        element = f"document.querySelector({json.dumps(selector)})"
+        self.wait_for(f"!!{element}")
+        return self.value(f"{element}.getBoundingClientRect().toJSON()")
+
+    def touch(self, points):
+        """Puts a finger on the first point, slides it to each of the others, and lifts it."""
+        for i, (x, y) in enumerate(points):
+            kind = "touchMove" if i else "touchStart"
+            self.call("Input.dispatchTouchEvent", type=kind, touchPoints=[{"x": x, "y": y}])
+        self.call("Input.dispatchTouchEvent", type="touchEnd", touchPoints=[])
+
+    def tap(self, selector):
+        box = self.box(selector)
+        self.touch([(box["x"] + box["width"] / 2, box["y"] + box["height"] / 2)])
+
+    def drag(self, *squares):
+        """Goes through the middle of each (column, row), on a desk that has five rows."""
+        box = self.box(".board .leather")
+        side = box["height"] / 5
+        self.touch([(box["x"] + (x + 0.5) * side, box["y"] + (y + 0.5) * side) for x, y in squares])
