@@ -100,19 +100,25 @@ class Phone:
         self.wait_for(f"!!{element}")
         return self.value(f"{element}.getBoundingClientRect().toJSON()")
 
-    def touch(self, points):
-        """Puts a finger on the first point, slides it to each of the others, and lifts it."""
-        for i, (x, y) in enumerate(points):
-            kind = "touchMove" if i else "touchStart"
-            self.call("Input.dispatchTouchEvent", type=kind, touchPoints=[{"x": x, "y": y}])
-        self.call("Input.dispatchTouchEvent", type="touchEnd", touchPoints=[])
+    def touch(self, kind, *points):
+        touches = [{"x": x, "y": y} for x, y in points]
+        self.call("Input.dispatchTouchEvent", type=kind, touchPoints=touches)
 
     def tap(self, selector):
         box = self.box(selector)
-        self.touch([(box["x"] + box["width"] / 2, box["y"] + box["height"] / 2)])
+        self.touch("touchStart", (box["x"] + box["width"] / 2, box["y"] + box["height"] / 2))
+        self.touch("touchEnd")
+
+    def press(self, key):
+        for kind in ["keyDown", "keyUp"]:
+            self.call("Input.dispatchKeyEvent", type=kind, key=key, code=key)
 
     def drag(self, *squares):
         """Goes through the middle of each (column, row), on a desk that has five rows."""
         box = self.box(".board .leather")
         side = box["height"] / 5
-        self.touch([(box["x"] + (x + 0.5) * side, box["y"] + (y + 0.5) * side) for x, y in squares])
+        for i, (x, y) in enumerate(squares):
+            point = (box["x"] + (x + 0.5) * side, box["y"] + (y + 0.5) * side)
+            self.touch("touchMove" if i else "touchStart", point)
+        time.sleep(0.1)  # Or it's a fling, and the next tap would only stop that.
+        self.touch("touchEnd")

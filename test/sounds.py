@@ -8,16 +8,18 @@ from chromium import browser
 
 # Notes each tone as the audio clock reaches it, which is when it's heard, by its first pitch.
 EARS = """
-const heard = [], waiting = new Set()
+const heard = [], waiting = new Set(), clocks = new Set()
 const { start } = OscillatorNode.prototype, { setValueAtTime } = AudioParam.prototype
 AudioParam.prototype.setValueAtTime = function (value, when) {
   this.first ??= value
   return setValueAtTime.call(this, value, when)
 }
 OscillatorNode.prototype.start = function (when) {
+  clocks.add(this.context)
   waiting.add({ clock: this.context, when, pitch: this.frequency.first })
   start.call(this, when)
 }
+// Whether all that can be heard has been.
 function listen() {
   for (const tone of waiting) {
     if (tone.clock.currentTime > tone.when) { heard.push(tone.pitch); waiting.delete(tone) }
@@ -26,7 +28,32 @@ function listen() {
 }
 """
 
+# As some browsers do, this takes a while to start the audio clock, even once that's allowed.
+SLOW_START = """
+AudioContext = class extends AudioContext {
+  constructor() {
+    super()
+    this.suspend()
+    this.addEventListener("statechange", event => this.has_started || event.stopImmediatePropagation())
+  }
+  get state() { return this.has_started ? super.state : "suspended" }
+  async resume() {
+    await new Promise(done => setTimeout(done, %d))
+    await super.resume()
+    this.has_started = true
+  }
+}
+"""
+
 SWISH, BUMP, CHOMP, GROAN, BELL = [330], [110], [2600, 190, 1900], [233, 196], [784, 1175]
+
+# Drags on desk 1, which make each kind of sound between them.
+DRAGS = {
+    "slides": ([(0, 0), (1, 0)], SWISH),
+    "is refused": ([(3, 3), (3, 4)], BUMP),
+    "spoils": ([(0, 4), (0, 3), (2, 3)], 3 * SWISH + CHOMP + GROAN),
+    "files": ([(0, 0), (2, 0), (2, 1)], 3 * SWISH + CHOMP + BELL),
+}
 
 
 def expect_heard(phone, tones, story):
@@ -47,5 +74,67 @@ def a_first_drag_that_files_the_desk_is_never_heard(chromium):
         expect_heard(phone, SWISH, "the first move on desk 2")
 
 
+def start_again_and_slide(phone):
+    phone.tap("[data-tip-keys=R]")
+    phone.tap(".layers li:nth-child(2) button")
+    phone.tap(".arrows .up")
+
+
+def a_sound_that_is_not_allowed_is_dropped(chromium, name):
+    with chromium.phone(1, EARS) as phone:
+        phone.drag(*DRAGS[name][0])
+        start_again_and_slide(phone)
+        expect_heard(phone, SWISH, f"the move after a first drag that {name}")
+
+
+def it_is_dropped_however_soon_the_next_move_comes(chromium):
+    with chromium.phone(1, EARS) as phone:
+        phone.drag((0, 0), (1, 0))
+        phone.press("ArrowDown")
+        expect_heard(phone, SWISH, "a key straight after a first drag")
+
+
+def a_sound_that_is_allowed_is_heard(chromium, name, is_touched, script=""):
+    squares, tones = DRAGS[name]
+    with chromium.phone(1, EARS + script) as phone:
+        if is_touched:
+            phone.tap("h1")
+        phone.drag(*squares)
+        expect_heard(phone, tones, f"an allowed drag that {name}")
+
+
+def a_sound_that_would_start_late_is_dropped(chromium):
+    with chromium.phone(1, EARS + SLOW_START % 1500) as phone:
+        phone.tap(".arrows .right")
+        time.sleep(2)
+        expect_heard(phone, [], "a move that the audio was too slow for")
+        phone.tap(".arrows .right")
+        expect_heard(phone, SWISH, "the move after that")
+
+
+def a_sound_that_is_cut_off_stays_cut_off(chromium):
+    """A phone call stops the audio clock, here between the last move and its bell."""
+    with chromium.phone(1, EARS) as phone:
+        phone.tap(".arrows .right")
+        phone.tap(".arrows .right")
+        expect_heard(phone, 2 * SWISH, "two moves")
+        phone.value("addEventListener('click', () => clocks.forEach(it => it.suspend()), { once: true })")
+        phone.tap(".arrows .down")
+        time.sleep(0.5)
+        phone.value("listen(); heard.length = 0")
+        start_again_and_slide(phone)
+        expect_heard(phone, SWISH, "the move after a phone call")
+
+
 with browser() as chromium:
     a_first_drag_that_files_the_desk_is_never_heard(chromium)
+    it_is_dropped_however_soon_the_next_move_comes(chromium)
+    for name in DRAGS:
+        a_sound_that_is_not_allowed_is_dropped(chromium, name)
+        a_sound_that_is_allowed_is_heard(chromium, name, is_touched=True)
+    a_sound_that_is_allowed_is_heard(chromium, "files", is_touched=True, script=SLOW_START % 30)
+    a_sound_that_would_start_late_is_dropped(chromium)
+    a_sound_that_is_cut_off_stays_cut_off(chromium)
+
+with browser("--autoplay-policy=no-user-gesture-required") as chromium:
+    a_sound_that_is_allowed_is_heard(chromium, "files", is_touched=False)
