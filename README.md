@@ -12,6 +12,7 @@ address names the desk, so it can be sent to a friend.
     stet run --watch                  # serves it at http://127.0.0.1:8080
     stet prove                        # proves the claims
     stet test                         # runs the tests, many of them in Chromium
+    stet test --scripts               # also runs those in test/, which need Python 3
     stet release                      # writes the site to site/dist
 
 On a touch screen of at least 360 by 640 pixels upright, or 667 by 375 sideways, the speech bubble,
@@ -44,6 +45,9 @@ The brief left these open, so they were decided here.
 - Par is the fewest moves possible, and earns three stars. One bite more earns two, and any other
   finish earns one. Hints and undo cost nothing.
 - A drag ends at a bite that joins sheets, since what's held may have changed shape.
+- A sound plays with its move, or never. It's dropped if the browser doesn't allow sound yet, as
+  during the first touch of a page, or takes over 0.3 seconds to start its audio. Once the browser
+  allows sound, each move has its own, which runs to its end unless the browser interrupts it.
 - A reload starts the open desk again, and so does leaving it for another and coming back.
 - A hint gives up, and says so, after trying 50,000 positions.
 - A number always names the same desk, since scores and addresses go by it. So if a change makes a
@@ -90,8 +94,10 @@ shows what they return.
 - That the whole game is in view, with 44 pixels each way for every button in it. That's tried on 88
   touch screens with four positions, and on the two smallest with every greeting and through six
   drawn games. On seven small screens, the bubble stays in view however the page is scrolled.
+- Which sounds play, and that none is kept for a later move. test/sounds.py listens to the built page
+  in Chromium, before and after its first touch, and with audio that's slow or interrupted.
 
-No test listens to the sounds or watches the animations.
+No test judges how the sounds sound, or watches the animations.
 
 ## The code
 

@@ -9,8 +9,12 @@ pub live is_muted = @muting.value
 
 pub fn toggle() { @muting.set(not @is_muted) }
 
-// A browser allows sound only after a click or a key press, so this is made for the first one.
+// This is made for the first sound. Its clock stands still for as long as the browser forbids
+// sound, and a tone that's put on it then would play whenever it next ran.
 var audio: AudioContext? = none
+
+// Any later than this, a sound wouldn't seem to belong to its move.
+const longest_wait = 300ms
 
 // Pitches are in hertz, and times in seconds.
 data Tone { from: F64, to: F64, delay: F64 = 0.0, length: F64, volume: F64 = 0.12 }
@@ -44,11 +48,40 @@ pub fn moved(has_bitten: Bool, outcome: Outcome) {
   if outcome == :finished { play(bell) }
 }
 
-fn play(tones: [Tone]) {
+action play(tones: List<Tone>) {
+  overlap if running
+
   if @is_muted { return }
   if @audio is none and window.supports("AudioContext") { @audio = AudioContext() }
   context = @audio else return
+  if context.state != :running and not await starts_in_time(context) { return }
   for tone in tones { schedule(context, tone) }
+}
+
+// A browser that forbids sound gives no answer until it allows it. If it took the page's first
+// touch for that, then the sound was forbidden when its move was made, however soon the touch came.
+fn starts_in_time(context: AudioContext) -> Bool {
+  (asked, was_touched) = (Clock.monotonic(), has_been_touched())
+  await context.resume() catch _ { return false }
+  Clock.monotonic() - asked <= longest_wait and has_been_touched() == was_touched
+}
+
+fn has_been_touched() -> Bool {
+  navigator.supports("userActivation") and navigator.user_activation.has_been_active
+}
+
+// A clock that's stopped, as by a phone call, is thrown away with the tones that it hadn't reached.
+task drop_stopped_audio {
+  restart on @audio
+
+  context = @audio else return
+  loop {
+    _ = await context.next_statechange()
+    if context.state != :running { break }
+  }
+
+  await context.close() catch _ {}
+  @audio = none
 }
 
 fn schedule(context: AudioContext, tone: Tone) {
