@@ -44,6 +44,11 @@ The brief left these open, so they were decided here.
   are.
 - Par is the fewest moves possible, and earns three stars. One bite more earns two, and any other
   finish earns one. Hints and undo cost nothing.
+- The Desks list has the week, and below it the overtime desks, in pages that end at each hundred.
+  It opens at the page of the open desk, which is marked. Each desk shows the stars that its best
+  score earns, and the week and overtime each have a total.
+- A staple that went through one sheet is crumpled, even if that sheet was already part of a bundle.
+  One that went through several is straight, even if they were already joined. Neither ever changes.
 - A drag ends at a bite that joins sheets, since what's held may have changed shape.
 - A sound plays with its move, or never. It's dropped if the browser doesn't allow sound yet, as
   during the first touch of a page, or takes over 0.3 seconds to start its audio. Once the browser
