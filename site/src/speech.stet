@@ -3,6 +3,7 @@ import ./game
 import ./hints
 import ./picture/scale { center, picture_width, side_margin }
 import ./remarks
+import ./rules/level { stars_for }
 import ./stars { StarRow }
 
 live comment: Text = if game.refusal is some(why) {
@@ -38,7 +39,7 @@ pub view Speech() {
       <button class="primary" on.click={game.undo()}>"Take it back"</button>
     } else if game.outcome == :finished {
       <div class="ending">
-        <StarRow earned={game.level.stars_for(game.desk.moves)}/>
+        <StarRow earned={stars_for(game.desk.moves, game.level.par)}/>
         if game.can_go_on {
           <button class="primary" on.click={game.go_to_next_desk()}>"Next desk"</button>
         }

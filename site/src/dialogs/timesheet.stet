@@ -4,18 +4,13 @@ import widgets/dialog { Dialog }
 import ../game
 import ../picture/thumbnail { Thumbnail }
 import ../progress
-import ../rules/catalog { last_desk }
+import ../rules/catalog { last_desk, stars_on }
 import ../rules/week { week }
 import ../stars { StarRow }
 import ../words { days, desks_per_day }
 
-fn stars_on(number: Int) -> Int {
-  moves = progress.record.best_on(number) else return 0
-  week[number - 1].stars_for(moves)
-}
-
 pub view Timesheet(on.close) {
-  live total = List.filled_by(week.size, i => stars_on(i + 1)).sum()
+  live total = List.filled_by(week.size, i => stars_on(progress.record, i + 1)).sum()
   live overtime = min(progress.record.first_unfinished(from: week.size + 1), last_desk)
 
   <Dialog class="timesheet" aria-label="Desks" on.close={on.close()}>
@@ -56,6 +51,6 @@ view Card(number: Int, on.pick) {
   >
     <Thumbnail desk={@level.start}/>
     <span class="title">"{number}. {@level.title}"</span>
-    <StarRow earned={stars_on(number)}/>
+    <StarRow earned={stars_on(progress.record, number)}/>
   </a>
 }

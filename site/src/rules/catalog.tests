@@ -11,9 +11,6 @@ test "every overtime desk can be finished in its par, which is at least three bi
   expect desk.outcome() == :finished and desk.moves == puzzle.par and puzzle.par >= 9
 }
 
-// Saved scores and shared addresses go by number, so a layout in this file must never change.
-const published: Str = embed "published_desks.txt"
-
 // The sheets go from the bottom of the pile up.
 fn entry(number: DeskNumber) -> Text {
   puzzle = level_numbered(number)
@@ -24,11 +21,25 @@ fn entry(number: DeskNumber) -> Text {
   "{number}, par {puzzle.par}: {parts.join("; ")}"
 }
 
+// Saved scores and shared addresses go by number, so a published layout must never change.
 test "every number names the desk that it always has" {
   set_time_limit(300s)
   lines = published.lines()
   expect lines.size == last_desk
   for i, line in lines { expect entry(i + 1) == line }
+}
+
+test "each desk's stars go by the par that it's played to" {
+  set_time_limit(300s)
+  for number in 1..=last_desk {
+    par = level_numbered(number).par
+    var record = Record()
+    expect stars_on(record, number) == 0
+    for (moves, stars) in [(par + 6, 1), (par + 3, 2), (par, 3)] {
+      record.note_finish(number, moves)
+      expect stars_on(record, number) == stars
+    }
+  }
 }
 
 // Only a bite can finish a desk, so a shorter game would be three moves shorter.

@@ -42,9 +42,9 @@ fn squares_marked(plan: [Str], mark: u8) -> List<Square> {
 pub type Stars = Int where 1 <= it <= 3
 
 // A desk always ends on a bite, so the next best thing to par is one bite more.
-pub fn Level.stars_for(self, moves: Int) -> Stars {
-  claim (result == 3) == (moves <= @par)
-  claim (result == 1) == (moves > @par + 3)
+pub fn stars_for(moves: Int, par: Int) -> Stars {
+  claim (result == 3) == (moves <= par)
+  claim (result == 1) == (moves > par + 3)
 
-  if moves <= @par { 3 } else if moves <= @par + moves_per_bite { 2 } else { 1 }
+  if moves <= par { 3 } else if moves <= par + moves_per_bite { 2 } else { 1 }
 }

@@ -1,3 +1,4 @@
+import ./level { stars_for }
 import ./solver { Search }
 
 test "every desk can be finished, and its par is the fewest moves that do it" {
@@ -17,5 +18,5 @@ test "a plan's marks become the jaws, mugs and erasers" {
 }
 
 test "par earns three stars, one more bite earns two, and any finish earns one" {
-  expect [6, 9, 12, 300].map(moves => Int(week[1].stars_for(moves))) == [3, 2, 1, 1]
+  expect [6, 9, 12, 300].map(moves => Int(stars_for(moves, week[1].par))) == [3, 2, 1, 1]
 }
