@@ -77,6 +77,9 @@ The brief left these open, so they were decided here.
   That covers hints from any position. It isn't proved that the solver gets to an answer.
 - An overtime desk's par is the fewest moves that finish it.
 - A finish in par earns three stars, one bite more earns two, and any longer one earns one.
+- A desk has no stars just if it has no best score, and otherwise has what that score earns against
+  the desk's par in site/src/rules/published_desks.txt (`stars_on` in site/src/rules/catalog.stet).
+  That the par is read rightly, and is the solver's, is only tested, on all 500 desks.
 - Noting a finish keeps the better score for that desk, and changes no other desk's.
 
 The proofs stop at site/src/rules. None says that the page passes the rules the right values, or
@@ -93,6 +96,8 @@ shows what they return.
 - All that the page shows and does. The announcement of a spoiled report, the drawing and the panel
   are compared with a model after every move, undo, redo, restart and reload of fourteen drawn
   games. Dragging, hints, saving, the stapler's other remarks and which way is up have examples.
+- That the list has each overtime desk once, with its stars, and that the totals add up.
+  test/list_speed.py checks that it opens within half a second, with all 500 desks finished.
 - That nothing sticks out sideways on six screens from 320 to 1180 pixels wide, with a touch screen
   and without. On 36 screens, from 280 pixels high, the whole desk can be seen at once and leaves a
   finger room to scroll.
@@ -116,4 +121,5 @@ The page uses Stet's look, icons, dialog, tooltips, shortcuts and undo. It leave
   moves it by whole squares.
 - extra/sortable lets people reorder a list, and the pile's order must never change.
 - widgets/toasts go away by themselves. The news of a spoiled report has to stay until it's undone.
-- extra/data_table has nothing to show here, since the list of desks is a gallery of links.
+- extra/data_table's table has nothing to show here, since the list of desks is a gallery of links.
+  Only its pagination is used.

@@ -24,9 +24,13 @@ h3 { margin: 0; font-size: 0.85rem; text-align: center; }
 .desk[aria-current] { box-shadow: inset 0 0 0 3px #ffb627; }
 
 .overtime { display: flex; flex-wrap: wrap; align-items: center; justify-content: space-between; gap: 0.5rem; }
+.numbers { display: grid; grid-template-columns: repeat(auto-fill, minmax(4.2rem, 1fr)); }
 
 @media (max-width: 40rem) {
   .days { grid-template-columns: 1fr; }
   section { grid-template-columns: repeat(3, minmax(0, 1fr)); }
   h3 { grid-column: 1 / -1; text-align: left; }
+
+  /* Each page has its own button, and Previous and Next wouldn't fit in the row too. */
+  .pages :global(button:has(svg)) { display: none; }
 }

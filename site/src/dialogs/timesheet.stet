@@ -1,5 +1,6 @@
 // The list of desks, with the stars that each has earned.
 import icons { Icon }
+import extra/data_table/pagination { Pagination }
 import widgets/dialog { Dialog }
 import ../game
 import ../picture/thumbnail { Thumbnail }
@@ -9,14 +10,16 @@ import ../rules/week { week }
 import ../stars { StarRow }
 import ../words { days, desks_per_day }
 
-pub view Timesheet(on.close) {
-  live total = List.filled_by(week.size, i => stars_on(progress.record, i + 1)).sum()
-  live overtime = min(progress.record.first_unfinished(from: week.size + 1), last_desk)
+const first_overtime = week.size + 1
 
+// Each page of overtime ends at a multiple of this, so the first is shorter by the week.
+const desks_per_page = 100
+
+pub view Timesheet(on.close) {
   <Dialog class="timesheet" aria-label="Desks" on.close={on.close()}>
     <header>
       <h2>"Your week"</h2>
-      <p class="total">"{@total} of {3 * week.size} stars"</p>
+      <Total first={1} last={week.size}/>
       <button class="ghost icon" aria-label="Close" on.click={on.close()}>
         <Icon name={icons.x}/>
       </button>
@@ -26,31 +29,63 @@ pub view Timesheet(on.close) {
         <section>
           <h3>{day}</h3>
           for slot in 1..=desks_per_day {
-            <Card number={i * desks_per_day + slot} on.pick={on.close()}/>
+            number = i * desks_per_day + slot
+            <Card number={number} on.pick={on.close()}>
+              <Thumbnail desk={week[number - 1].start}/>
+              <span class="title">"{number}. {week[number - 1].title}"</span>
+            </Card>
           }
         </section>
       }
     </div>
-    <p class="overtime">
-      "After Friday there are {last_desk - week.size} more desks, dealt from a shuffled in-tray."
-      <a class="button" href="?desk={@overtime}" on.click={on.close()}>
-        <Icon name={icons.moon}/>"Work overtime"
-      </a>
-    </p>
+    <Overtime on.pick={on.close()}/>
   </Dialog>
 }
 
-view Card(number: Int, on.pick) {
-  live level = week[number - 1]
+view Overtime(on.pick) {
+  var page = game.number.ceil_div(desks_per_page)
+  live first = max((@page - 1) * desks_per_page + 1, first_overtime)
+  live last = min(@page * desks_per_page, last_desk)
+  live unfinished = min(progress.record.first_unfinished(from: first_overtime), last_desk)
 
+  <header>
+    <h2>"Overtime"</h2>
+    <Total first={first_overtime} last={last_desk}/>
+  </header>
+  <p class="overtime">
+    "After Friday there are {last_desk - week.size} more desks, dealt from a shuffled in-tray."
+    <a class="button" href="?desk={@unfinished}" on.click={on.pick()}>
+      <Icon name={icons.moon}/>"Work overtime"
+    </a>
+  </p>
+  <Pagination
+    class="pages"
+    label="Pages of overtime"
+    page={@page}
+    page_count={last_desk.ceil_div(desks_per_page)}
+    on.change={@page = value}
+  />
+  <div class="numbers">
+    for number in @first..=@last {
+      <Card number={number} on.pick={on.pick()}><span>{number}</span></Card>
+    }
+  </div>
+}
+
+view Total(first: Int, last: Int) {
+  live earned = List.filled_by(last - first + 1, i => stars_on(progress.record, first + i))
+
+  <p class="total">"{@earned.sum()} of {3 * @earned.size} stars"</p>
+}
+
+view Card(number: Int, children: view(), on.pick) {
   <a
     class="desk"
     href="?desk={number}"
     aria-current={if number == game.number { "page" }}
     on.click={on.pick()}
   >
-    <Thumbnail desk={@level.start}/>
-    <span class="title">"{number}. {@level.title}"</span>
+    children()
     <StarRow earned={stars_on(progress.record, number)}/>
   </a>
 }
