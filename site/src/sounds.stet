@@ -58,16 +58,16 @@ action play(tones: List<Tone>) {
   for tone in tones { schedule(context, tone) }
 }
 
-// A browser that forbids sound gives no answer until it allows it. If it took the page's first
-// touch for that, then the sound was forbidden when its move was made, however soon the touch came.
+// A browser that forbids sound gives no answer until it allows it, which may be for a later move.
+// So this doesn't ask before the page's first touch, and ignores an answer that comes late.
 fn starts_in_time(context: AudioContext) -> Bool {
-  (asked, was_touched) = (Clock.monotonic(), has_been_touched())
-  await context.resume() catch _ { return false }
-  Clock.monotonic() - asked <= longest_wait and has_been_touched() == was_touched
-}
+  if navigator.supports("userActivation") and not navigator.user_activation.has_been_active {
+    return false
+  }
 
-fn has_been_touched() -> Bool {
-  navigator.supports("userActivation") and navigator.user_activation.has_been_active
+  asked = Clock.monotonic()
+  await context.resume() catch _ { return false }
+  Clock.monotonic() - asked <= longest_wait
 }
 
 // A clock that's stopped, as by a phone call, is thrown away with the tones that it hadn't reached.
