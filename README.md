@@ -71,7 +71,8 @@ The brief left these open, so they were decided here.
   out is refused just if they don't fit.
 - The layers at a square are exactly the sheets that cover it, in the pile's order. A bite that
   catches paper adds one staple, in the jaws and on the top sheet there, and no move alters the
-  earlier ones.
+  earlier ones. The staple is of the joining kind just if another sheet is in the jaws too, so a
+  sheet that's left loose never gets one. How each kind is drawn is only tested.
 - If the solver finds a route, a player can make it, it finishes the desk, and no route is shorter.
   If it calls a desk hopeless, no route finishes it (`Search.advance` in site/src/rules/solver.stet).
   That covers hints from any position. It isn't proved that the solver gets to an answer.

@@ -12,8 +12,11 @@ import ./rules/solver { Search }
 
 with test_tabs
 
-// Each staple is the sheet that it shows on, and how far it is from that sheet's corner.
-data Position { desk: Desk, staples: List<(Int, Int, Int)> = [] }
+// The sheet that a staple shows on, how far it is from that sheet's corner, and how many sheets it
+// went through.
+data Mark { sheet: Int, dx: Int, dy: Int, depth: Int }
+
+data Position { desk: Desk, staples: List<Mark> = [] }
 
 data Model {
   level: Level,
@@ -38,7 +41,8 @@ fn Model.slide(edit self, direction: Direction) {
   var staples = copy @now.staples
   jaws = desk.surface.jaws
   if desk.moves % 3 == 0 and desk.sheets.find_last_where(it => it.area.covers(jaws)) is some(top) {
-    staples.push((top, jaws.x - desk.sheets[top].area.x, jaws.y - desk.sheets[top].area.y))
+    (area, depth) = (desk.sheets[top].area, desk.sheets.count(it => it.area.covers(jaws)))
+    staples.push(Mark { sheet: top, dx: jaws.x - area.x, dy: jaws.y - area.y, depth })
   }
 
   if desk.outcome() == :finished { @best = min(desk.moves, @best else desk.moves) }
@@ -125,6 +129,10 @@ fn frame_of(sheets: [Sheet]) -> Area {
   Area { x: xs[0], y: ys[0], width: xs[xs.size - 1] - xs[0], height: ys[ys.size - 1] - ys[0] }
 }
 
+fn squares_of(staples: [Mark], areas: [Area]) -> List<Area> {
+  staples.map(it => square(areas[it.sheet].x + it.dx, areas[it.sheet].y + it.dy))
+}
+
 fn expect_drawing(tab: BrowserTab, model: Model) {
   desk = model.now.desk
   grid = (tab.bounding_box(css(".board .leather")), desk.surface.width)
@@ -133,9 +141,10 @@ fn expect_drawing(tab: BrowserTab, model: Model) {
   expect drawn(tab, grid, ".sheet .page") == areas and drawn(tab, grid, ".hidden-edge") == areas
   expect drawn(tab, grid, ".jaws rect") == [square(desk.surface.jaws.x, desk.surface.jaws.y)]
 
-  staples = model.now.staples.sorted_by(it => it.0)
-  expect drawn(tab, grid, ".staple")
-    == staples.map(((sheet, dx, dy)) => square(areas[sheet].x + dx, areas[sheet].y + dy))
+  staples = model.now.staples.sorted_by(it => it.sheet)
+  expect drawn(tab, grid, ".staple") == squares_of(staples, areas)
+  expect drawn(tab, grid, ".crumpled") == squares_of(staples.filter(it => it.depth == 1), areas)
+  expect drawn(tab, grid, ".joining") == squares_of(staples.filter(it => it.depth > 1), areas)
 
   standing = desk.things.filter(it => desk.surface.area().covers(it.square))
   expect drawn(tab, grid, ".mug .body:not(.fallen)")

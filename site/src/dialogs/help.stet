@@ -2,6 +2,7 @@ import icons { Icon }
 import widgets/dialog { Dialog }
 import widgets/shortcuts
 import ../commands { commands }
+import ../picture/paper { StapleShape }
 
 pub view Help(on.close) {
   <Dialog class="help" aria-label="How to play" on.close={on.close()}>
@@ -25,6 +26,14 @@ pub view Help(on.close) {
           <b>"The stapler bites on every third move"</b>
           ", through every sheet on the red square. You can't wait, but you can waste a move."
         </li>
+        <li class="sample">
+          <Sample is_joining={true}/>
+          <span><b>"A straight staple"</b>" went through several sheets, and joins them."</span>
+        </li>
+        <li class="sample">
+          <Sample is_joining={false}/>
+          <span><b>"A crumpled staple"</b>" went through one sheet only, and joins nothing."</span>
+        </li>
         <li>
           <b>"Don't mix sets."</b>
           " A report is spoiled if it's joined to another one, or to the lunch menu."
@@ -41,4 +50,10 @@ pub view Help(on.close) {
       <shortcuts.Sheet commands={commands}/>
     </div>
   </Dialog>
+}
+
+view Sample(is_joining: Bool) {
+  <svg class="topic-budget" viewBox="-34 -22 68 44" aria-hidden="true">
+    <StapleShape is_joining={is_joining}/>
+  </svg>
 }

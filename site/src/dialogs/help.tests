@@ -1,5 +1,5 @@
 import test_tabs { css, open_tab }
-import ../helpers { figures }
+import ../helpers { figures, press_all }
 
 with test_tabs
 
@@ -12,4 +12,18 @@ test "the help lists the keys, and the game doesn't hear them until it's closed"
   expect figures(tab).starts_with("Moves 0,")
   tab.press("right")
   expect figures(tab).starts_with("Moves 1,")
+}
+
+test "the help shows each kind of staple as the desk does, and says which is which" {
+  tab = open_tab("/")
+  press_all(tab, "right left down right s up w right")
+  tab.click("How to play")
+  (straight, crumpled) = (".joining .wire", ".crumpled")
+  expect tab.texts(css(".sample:has({straight})"))
+    == ["A straight staple went through several sheets, and joins them."]
+  expect tab.texts(css(".sample:has({crumpled})"))
+    == ["A crumpled staple went through one sheet only, and joins nothing."]
+  shapes = [straight, crumpled].map(kind => tab.attribute(css(".board {kind}"), "d"))
+  expect [straight, crumpled].map(kind => tab.attribute(css(".sample {kind}"), "d")) == shapes
+  expect shapes[0] != shapes[1]
 }

@@ -1,5 +1,5 @@
 import test_tabs { BrowserTab, css, open_blank_tab, open_tab }
-import ../helpers { drawn_at, press_all, said, sheet_at }
+import ../helpers { drawn_at, figures, press_all, said, sheet_at }
 
 with test_tabs
 
@@ -52,4 +52,39 @@ test "the stapler lunges at a bite, but not when that bite is undone" {
   expect tab.count(css(".biting")) == 1
   tab.press("z")
   expect tab.count(css(".biting")) == 0
+}
+
+fn slide_all(tab: BrowserTab, moves: Str) {
+  for move in moves.split(',') {
+    (name, some(direction)) = move.trim().cut_last(' ') else panic("{move} isn't a move")
+    tab.click(css(".layers button", showing: name))
+    tab.press(direction)
+  }
+}
+
+// How many one-sheet staples and how many joining ones show on a sheet.
+fn staples_in(tab: BrowserTab, name: Str) -> (Int, Int) {
+  position = tab.texts(css(".sheet")).find(name) else panic("there's no {name}")
+  staple = ".sheet:nth-child({position + 1} of .sheet) .staple"
+  (tab.count(css("{staple} .crumpled")), tab.count(css("{staple} .joining")))
+}
+
+test "a staple through one sheet keeps its look once that sheet has been joined to another" {
+  tab = open_tab("/?desk=1")
+  slide_all(tab, "Budget 1 right, Budget 1 left, Budget 1 down")
+  expect staples_in(tab, "Budget 2") == (1, 0) and staples_in(tab, "Budget 1") == (0, 0)
+  slide_all(tab, "Budget 1 right, Budget 2 up, Budget 1 right")
+  expect said(tab).starts_with("All filed.")
+  expect staples_in(tab, "Budget 2") == (1, 0) and staples_in(tab, "Budget 1") == (0, 1)
+}
+
+test "a menu that was bitten alone doesn't look stapled to the report under it" {
+  tab = open_tab("/?desk=13")
+  slide_all(tab, "Minutes 2 left, Budget 1 up, Budget 2 left")
+  slide_all(tab, "Budget 1 left, Lunch menu down, Lunch menu left")
+  slide_all(tab, "Budget 1 left, Budget 2 right, Lunch menu left")
+  slide_all(tab, "Budget 1 left, Minutes 2 right, Budget 1 left")
+  slide_all(tab, "Budget 1 up, Budget 1 down, Minutes 1 down")
+  expect said(tab).starts_with("All filed.") and figures(tab).starts_with("Moves 15,")
+  expect staples_in(tab, "Lunch menu") == (2, 0) and staples_in(tab, "Minutes 1") == (0, 1)
 }

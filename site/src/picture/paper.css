@@ -5,7 +5,9 @@
 .title { fill: var(--ink); font: 700 24px var(--font-heading); }
 .hidden-edge { fill: none; stroke: var(--ink); stroke-width: 2.5; stroke-dasharray: 7 7; opacity: 0.6; }
 
-.staple { stroke-linecap: round; animation: driven 0.28s step-end; }
+.staple { animation: driven 0.28s step-end; }
+.joining, .crumpled { fill: none; stroke-linecap: round; stroke-linejoin: round; }
+.crumpled { stroke: #5d666b; stroke-width: 4; }
 .dent { stroke: #30363a; stroke-width: 10; }
 .wire { stroke: #dfe5e8; stroke-width: 5; }
 @keyframes driven { from { opacity: 0; } }

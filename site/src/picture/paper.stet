@@ -52,9 +52,17 @@ view Wire(staple: Staple) {
   live y = staple.dy * unit + unit / 2 + staple.move % 5 * 6 - 14
 
   <g class="staple" transform="translate({@x} {@y}) rotate({staple.move * 11 % 50 - 45})">
-    <path class="dent" d="M-22 1 h44"/>
-    <path class="wire" d="M-21 0 h42"/>
+    <StapleShape is_joining={staple.is_joining}/>
   </g>
+}
+
+// A staple with only one sheet to hold has crumpled.
+pub view StapleShape(is_joining: Bool) {
+  if is_joining {
+    <g class="joining"><path class="dent" d="M-22 1 h44"/><path class="wire" d="M-21 0 h42"/></g>
+  } else {
+    <path class="crumpled" d="M-20 9 l8 -19 l8 19 l8 -19 l8 19 l8 -19"/>
+  }
 }
 
 view BarChart(width: Int, height: Int) {

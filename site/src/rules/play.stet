@@ -4,7 +4,8 @@ import ./grid { Direction }
 import ./pile { are_joined }
 
 // A staple shows on the top sheet that it went through, `dx` and `dy` squares from its corner.
-pub data Staple { key move: Int, sheet: Int, dx: Int, dy: Int }
+// It's a joining one if it went through any other sheet too.
+pub data Staple { key move: Int, sheet: Int, dx: Int, dy: Int, is_joining: Bool }
 
 pub type Bite = empty | one_sheet | joined_again | joined
 
@@ -54,12 +55,27 @@ pub fn Play.after(self, held: Int, direction: Direction) -> Play {
     }
   }
 
+  // A staple that tied two sheets together never passes for a harmless one, and a sheet that's left
+  // loose never gets one that looks as if it had.
+  claim if succeeds and result.bite == :joined {
+    result.staples.last() is some(added) and added.is_joining
+  }
+
+  claim if succeeds
+      and result.staples.size > @staples.size
+      and result.staples.last() is some(added) {
+    not added.is_joining or any other in 0..@desk.sheets.size {
+      other != added.sheet and are_joined(result.desk.sheets, other, added.sheet)
+    }
+  }
+
   desk = @desk.after(held, direction)
   if @desk.moves_until_bite() > 1 { return Play { desk, staples: @staples } }
   layers = desk.layers_at(desk.surface.jaws)
   prove every i in 0..desk.sheets.size { layers.has(i) == is_in_jaws(desk, i) }
   top = layers.last() else return Play { desk, staples: @staples, bite: :empty }
   prove is_in_jaws(desk, top) and every layer in layers { layer <= top }
+  prove if layers.size > 1 { layers[0] < top and is_in_jaws(desk, layers[0]) }
   bite: Bite = if layers.size == 1 {
     :one_sheet
   } else if layers.all(layer => are_joined(@desk.sheets, layer, top)) {
@@ -68,14 +84,15 @@ pub fn Play.after(self, held: Int, direction: Direction) -> Play {
     :joined
   }
 
-  Play { desk, staples: @staples + [staple_in(desk, top)], bite }
+  Play { desk, staples: @staples + [staple_in(desk, top, layers.size > 1)], bite }
 }
 
 spec fn is_in_jaws(desk: Desk, sheet: Int) -> Bool {
   0 <= sheet < desk.sheets.size and desk.sheets[sheet].area.covers(desk.surface.jaws)
 }
 
-// Whether a staple is right in the jaws, on the top sheet there.
+// Whether a staple is right in the jaws, on the top sheet there, and joining just if it has another
+// sheet under it.
 spec fn is_fresh(desk: Desk, staple: Staple) -> Bool {
   if not is_in_jaws(desk, staple.sheet) { return false }
   (jaws, area) = (desk.surface.jaws, desk.sheets[staple.sheet].area)
@@ -83,9 +100,10 @@ spec fn is_fresh(desk: Desk, staple: Staple) -> Bool {
     and area.x + staple.dx == jaws.x
     and area.y + staple.dy == jaws.y
     and every above in staple.sheet + 1..desk.sheets.size { not is_in_jaws(desk, above) }
+    and staple.is_joining == any below in 0..staple.sheet { is_in_jaws(desk, below) }
 }
 
-fn staple_in(desk: Desk, sheet: Int) -> Staple {
+fn staple_in(desk: Desk, sheet: Int, is_joining: Bool) -> Staple {
   (jaws, area) = (desk.surface.jaws, desk.sheets[sheet].area)
-  Staple { move: desk.moves, sheet, dx: jaws.x - area.x, dy: jaws.y - area.y }
+  Staple { move: desk.moves, sheet, dx: jaws.x - area.x, dy: jaws.y - area.y, is_joining }
 }

@@ -13,7 +13,7 @@ const stalling: List<(Int, Direction)> = [(2, :up), (2, :down), (2, :up)]
 
 test "a staple shows on the top sheet, at the square that was bitten" {
   expect played(stalling[..2]).staples == [] and played(stalling[..2]).bite is none
-  expect played(stalling).staples == [Staple { move: 3, sheet: 1, dx: 0, dy: 1 }]
+  expect played(stalling).staples == [Staple { move: 3, sheet: 1, dx: 0, dy: 1, is_joining: true }]
   expect played(stalling).bite == :joined
 }
 
@@ -27,4 +27,12 @@ test "a bite may join nothing new" {
   expect played([(1, :right), (2, :up), (2, :down)]).bite == :one_sheet
   missed = played([(1, :right), (0, :right), (0, :right)])
   expect missed.bite == :empty and missed.staples == []
+}
+
+test "a staple's kind goes by the sheets in the jaws, and not by what they were already joined to" {
+  again = played(stalling + [(2, Direction.down), (2, :up), (2, :down)])
+  expect again.staples.map(it => it.is_joining) == [true, true]
+  off_the_end = played(stalling + [(0, Direction.right), (2, :down), (2, :up)])
+  expect off_the_end.bite == :one_sheet
+  expect off_the_end.staples.map(it => it.is_joining) == [true, false]
 }
