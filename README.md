@@ -112,9 +112,10 @@ No test judges how the sounds sound, or watches the animations.
 
 ## The code
 
-All of it is in site/src. rules/ has the rules, the desks and the solver, with no vars or views, and
+The page is in site/src. rules/ has the rules, the desks and the solver, with no vars or views, and
 rules/proofs/ has the solver's lemmas. game.stet holds the game that's being played. picture/ draws
-the desk in SVG, and panel/ and dialogs/ are the HTML around it.
+the desk in SVG, and panel/ and dialogs/ are the HTML around it. The scripts in test/ drive the
+built site, for the two things that a page test can't check, which are sound and real time.
 
 The page uses Stet's look, icons, dialog, tooltips, shortcuts and undo. It leaves out these parts.
 
