@@ -58,6 +58,44 @@ The brief left these open, so they were decided here.
 - A number always names the same desk, since scores and addresses go by it. So if a change makes a
   desk differ from published_desks.txt, mend the change and not the file.
 
+### Finding what went wrong
+
+Three things must always hold.
+
+- The stapler never blames the wrong move. What it says was lost could be had before that move, and
+  can't be after it.
+- "Go back" always lands on a desk that can be finished.
+- An entry of the trail gives exactly the position that the player had, staples and all.
+
+**The paper trail** lists the game's moves after "Start", with the sheets that each bite caught.
+
+- Choosing an entry is like that many Undos or Redos. It's silent, and the picked sheet stays picked.
+- Undone moves stay listed until a new move replaces them. Those that Undo no longer reaches drop
+  off, and so does "Start".
+- A restart begins an empty trail. Undoing it brings the old one back whole, with any undone moves.
+  Redo then makes the restart again, unless one of those moves has been chosen since.
+- A wide window always shows the trail. In any other, it opens in place of the controls and the pile.
+  The arrow keys slide paper even while an entry has the focus, so Tab and Enter choose one.
+
+**"What went wrong?"** names the first move after which no finish makes par, and the first after
+which there's no finish at all, of the moves up to the present position.
+
+- Each of its searches gives up after trying 50,000 positions, as a hint does. It halves the moves
+  that are in question each time, so it doesn't search from all of them. If a search that gave up,
+  or a move that has dropped off, leaves an answer in doubt, it says that it can't tell.
+- "Go back" leads to just before the move that lost the desk, or if the desk isn't lost, the one that
+  lost par. Where that move isn't named, it leads to the latest earlier position from which a finish
+  was found. Failing that it stays put if there's a finish from here, and otherwise restarts.
+- Any change of position or desk drops the question, the answer and its marks. Picking a sheet and a
+  refused move don't. Of a hint and an answer, the bubble has the one that was asked for last.
+
+**"Warn me"** starts off, and is kept in the browser. While it's on, the stapler checks each position
+that the game comes to, by a move or by Undo, Redo or the trail. It has a hint's limit, and only
+speaks if it's sure that the desk can't be finished.
+
+None of these costs stars or changes a best score. Within two seconds, the FILED or SPOILED stamp
+has moved off the paper.
+
 ## What's proved, and what's only tested
 
 **Proved,** for every desk, and every call that ends without a panic, such as an overflow:
