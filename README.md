@@ -155,8 +155,9 @@ rules/proofs/ has the solver's lemmas. game.stet holds the game that's being pla
 the desk in SVG, and panel/ and dialogs/ are the HTML around it. The scripts in test/ drive the
 built site, for the two things that a page test can't check, which are sound and real time.
 
-The page uses Stet's look, icons, dialog, tooltips, shortcuts and undo. It leaves out these parts.
+The page uses Stet's look, icons, dialog, tooltips and shortcuts. It leaves out these parts.
 
+- extra/undo can't list its steps, which the trail has to. It's the model in the history's test.
 - extra/gestures merges all fingers into one pan and zoom. Here one finger holds one sheet, and
   moves it by whole squares.
 - extra/sortable lets people reorder a list, and the pile's order must never change.

@@ -1,11 +1,10 @@
 // The game that's being played, and everything that the player can do to it.
 import router
-import extra/undo { History }
 import ./progress
 import ./rules/catalog { DeskNumber, last_desk, level_numbered }
 import ./rules/desk { Refusal }
 import ./rules/grid { Direction }
-import ./rules/play { Play }
+import ./rules/history { History }
 import ./sounds
 
 // The address says which desk is open, so that Back works and a desk can be sent to a friend.
@@ -15,7 +14,7 @@ fn desk_number(query: Str?) -> DeskNumber? { DeskNumber.of(try (try query).to_in
 
 pub var number: DeskNumber = @addressed else min(progress.record.first_unfinished(), last_desk)
 pub var level = level_numbered(@number)
-pub var play = Play(@level.start)
+pub var history = History(@level.start)
 
 // The position in the pile of the sheet that the arrow keys slide.
 pub var held = @level.start.sheets.size - 1
@@ -32,8 +31,7 @@ pub var refusal: Refusal? = none
 // Whether the latest change was a move that ended in a bite. Undoing back to a bite isn't one.
 pub var has_just_bitten = false
 
-var history = History<Play>.new()
-
+pub live play = @history.trail.present()
 pub live can_undo = @history.can_undo()
 pub live can_redo = @history.can_redo()
 pub live desk = @play.desk
@@ -50,8 +48,7 @@ task follow_address {
 fn open(wanted: DeskNumber) {
   @number = wanted
   @level = level_numbered(wanted)
-  @play = Play(@level.start)
-  @history.clear()
+  @history = History(@level.start)
   touch(@level.start.sheets.size - 1)
   note_jump()
 }
@@ -73,15 +70,13 @@ pub fn touch(sheet: Int) {
 
 // Returns false if something was in the way.
 pub fn slide(direction: Direction) -> ignorable Bool {
-  next = @play.after(@held, direction) catch why {
+  @history.slide(@held, direction) catch why {
     if @refusal is none { sounds.refused() }  // A drag goes on trying, and once is enough.
     @refusal = why
     return false
   }
 
-  @history.record(@play)
-  @play = next
-  @has_just_bitten = next.bite is not none
+  @has_just_bitten = @play.bite is not none
   sounds.moved(@has_just_bitten, @outcome)
   if @outcome == :finished { progress.note_finish(@number, @desk.moves) }
   note_change()
@@ -89,16 +84,16 @@ pub fn slide(direction: Direction) -> ignorable Bool {
 }
 
 pub fn undo() {
-  if @history.undo(edit @play) { note_jump() }
+  if @history.undo() { note_jump() }
 }
 
 pub fn redo() {
-  if @history.redo(edit @play) { note_jump() }
+  if @history.redo() { note_jump() }
 }
 
 // This can be undone too, in case it was pressed by mistake.
 pub fn restart_desk() {
-  @history.change(edit @play, it => it = Play(@level.start))
+  if @desk.moves > 0 { @history.restart_from(@level.start) }
   note_jump()
 }
 
