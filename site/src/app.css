@@ -8,7 +8,8 @@
     (100dvh - 6.6rem) * var(--aspect)
   );
   --stage-width: max(var(--desk-width), 20rem);
-  max-width: calc(var(--stage-width) + 24.5rem);
+  --panel-width: 20rem;
+  max-width: calc(var(--stage-width) + var(--panel-width) + 4.5rem);
   margin-inline: auto;
   padding: 0.6rem 1.25rem 0.8rem;
   outline: none;
@@ -21,7 +22,7 @@ main { display: flex; justify-content: center; align-items: start; gap: 1rem 2re
 
 aside {
   display: grid;
-  flex: 0 0 20rem;
+  flex: 0 0 var(--panel-width);
   grid-template-columns: minmax(0, 1fr);
   gap: 0.8rem;
   padding: 1rem;
@@ -33,6 +34,19 @@ aside {
 hgroup p, .how { margin: 0; color: var(--muted-foreground); font-size: 0.8rem; }
 h2 { margin: 0; font: 700 1.25rem var(--font-heading); }
 
+/* A wide window has the trail beside the rest of the panel, and no taller than it. */
+@media (min-width: 78rem) and ((min-height: 40rem) or (not (any-pointer: coarse))) {
+  .office { --panel-width: 35rem; }
+  aside { grid-template-columns: minmax(0, 1fr) 13.5rem; column-gap: 1rem; }
+  aside > :global(.trail) { grid-area: 1 / 2 / span 6; contain: size; }
+}
+
+/* In any other, it opens in place of the controls and the pile. */
+@media (width < 78rem), (any-pointer: coarse) and (height < 40rem) {
+  .trailing > :global(:is(.controls, .layers, .how)) { display: none; }
+  aside > :global(.trail) { height: clamp(9rem, 100dvh - var(--above-trail, 19rem), 28rem); }
+}
+
 /* On a phone, either way up, the panel begins with what a player taps. */
 @media (max-width: 46rem), (any-pointer: coarse) and (height < 40rem) {
   .office { padding: 0.2rem 0.5rem 0.5rem; }
@@ -41,6 +55,9 @@ h2 { margin: 0; font: 700 1.25rem var(--font-heading); }
   aside > :global(.figures) { order: -1; }
   hgroup { display: flex; flex-direction: row-reverse; align-items: baseline; justify-content: space-between; }
   h2 { font-size: 1.05rem; }
+
+  /* With nothing else in the panel, the page can't be scrolled away from the desk. */
+  .trailing > :global(:not(.trail)) { display: none; }
 }
 
 /* Upright, the panel goes under the desk, and both scroll under the bubble. */
@@ -50,13 +67,14 @@ h2 { margin: 0; font: 700 1.25rem var(--font-heading); }
   main { display: block; container-type: inline-size; }
   .stage { display: contents; container-type: normal; }
   .stage > :global(.speech) { position: sticky; top: 0; z-index: 1; }
-  aside { margin-top: 0.25rem; }
+  aside { --above-trail: calc(10.6rem + min(100cqw, var(--desk-width)) / var(--aspect)); margin-top: 0.25rem; }
 }
 
 /* Sideways, the toolbar goes over the panel, which leaves the whole height to the desk. */
 @media (min-width: 40rem) and (height < 40rem) and ((max-width: 46rem) or (any-pointer: coarse)) {
   .office {
     --taken: 0rem;
+    --above-trail: 4.6rem;
     display: grid;
     grid-template: auto 1fr / minmax(0, var(--stage-width)) 19.5rem;
     justify-content: center;

@@ -6,6 +6,7 @@ import ./game
 import ./hints
 import ./panel/controls { Controls }
 import ./panel/layers { Layers }
+import ./panel/paper_trail { PaperTrail }
 import ./panel/score { Reports, Score }
 import ./picture/board { Board }
 import ./picture/scale { picture_height, picture_width }
@@ -36,7 +37,7 @@ view Page() {
           on.pointercancel={dragging.let_go(event)}
         />
       </div>
-      <aside aria-label="This desk">
+      <aside aria-label="This desk" class.trailing={paper_trail.is_open}>
         <hgroup>
           <p>"{day_of(game.number)}, desk {game.number}"</p>
           <h2>{game.level.title}</h2>
@@ -48,6 +49,7 @@ view Page() {
         <p class="how">
           "Drag a sheet, or pick one and use the arrows. Staple each report together, and keep everything else out of it."
         </p>
+        <PaperTrail/>
       </aside>
     </main>
     <Tooltips/>

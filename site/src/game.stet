@@ -91,6 +91,11 @@ pub fn redo() {
   if @history.redo() { note_jump() }
 }
 
+// `entry` is an index in the trail.
+pub fn go_to(entry: Int) {
+  if @history.go_to(entry) { note_jump() }
+}
+
 // This can be undone too, in case it was pressed by mistake.
 pub fn restart_desk() {
   if @desk.moves > 0 { @history.restart_from(@level.start) }

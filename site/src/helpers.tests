@@ -1,4 +1,4 @@
-import test_tabs { BrowserTab, css }
+import test_tabs { BrowserTab, css, open_blank_tab }
 
 // Presses each of the keys, which are separated by spaces.
 pub fn press_all(tab: BrowserTab, keys: Str) {
@@ -23,3 +23,17 @@ pub fn figures(tab: BrowserTab) -> Text {
   (names, values) = (tab.texts(css(".figures dt")), tab.texts(css(".figures dd")))
   List.filled_by(names.size, i => "{names[i]} {values[i]}").join(", ")
 }
+
+// Opens a desk in a window that's wide enough to show the trail all the time.
+pub fn open_wide(desk: Int) -> BrowserTab {
+  tab = open_blank_tab()
+  tab.set_reduced_motion(true)
+  tab.resize(1366, 720)
+  tab.visit("/?desk={desk}")
+  tab
+}
+
+pub fn trail(tab: BrowserTab) -> List<Text> { tab.texts(css(".trail li")) }
+
+// Clicks a move in the trail, by its number. "Start" is 0.
+pub fn choose(tab: BrowserTab, move: Int) { tab.click(css("#entry-{move}")) }

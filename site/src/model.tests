@@ -2,7 +2,7 @@
 // every key. The model moves by Desk.after, which is proved, and works out the rest by itself.
 import random { Rng }
 import test_tabs { BoundingBox, BrowserTab, css, open_blank_tab, role }
-import ./helpers { figures, said }
+import ./helpers { choose, figures, open_wide, said, trail }
 import ./rules/catalog { DeskNumber, level_numbered }
 import ./rules/desk { Desk, Outcome }
 import ./rules/grid { Area, Direction }
@@ -16,7 +16,14 @@ with test_tabs
 // went through.
 data Mark { sheet: Int, dx: Int, dy: Int, depth: Int }
 
-data Position { desk: Desk, staples: List<Mark> = [] }
+// `line` is the position's entry in the trail. After a restart, `shelved` has the lines that had
+// been undone in the game before.
+data Position {
+  desk: Desk,
+  staples: List<Mark> = [],
+  line: Text = "Start",
+  shelved: List<Text> = [],
+}
 
 data Model {
   level: Level,
@@ -46,7 +53,9 @@ fn Model.slide(edit self, direction: Direction) {
   }
 
   if desk.outcome() == :finished { @best = min(desk.moves, @best else desk.moves) }
-  @go_to(Position { desk, staples })
+  var line = "{desk.moves}. {names(desk)[@held]} {direction.name}"
+  if desk.moves % 3 == 0 { line.add(" Bit {caught(desk)}.") }
+  @go_to(Position { desk, staples, line })
 }
 
 fn Model.undo(edit self) {
@@ -58,7 +67,29 @@ fn Model.redo(edit self) {
 }
 
 fn Model.restart(edit self) {
-  if @now.desk.moves > 0 { @go_to(Position { desk: @level.start }) }
+  if @now.desk.moves > 0 {
+    @go_to(Position { desk: @level.start, shelved: @undone_lines() })
+  }
+}
+
+// The undone moves that Redo comes to before any restart.
+fn Model.redoable(self) -> List<Position> {
+  @future[(@future.find_last_where(it => it.desk.moves == 0) else -1) + 1..].reversed()
+}
+
+fn Model.undone_lines(self) -> List<Text> {
+  restart = @future.last_where(it => it.desk.moves == 0)
+  @redoable().map(it => it.line) + (restart?.shelved else [])
+}
+
+fn caught(desk: Desk) -> Text {
+  var found = List<Text>()
+  for i, name in reverse names(desk) {
+    if desk.sheets[i].area.covers(desk.surface.jaws) { found.push(name) }
+  }
+
+  last = found.pop() else return "nothing"
+  if found.is_empty() { "{last} alone" } else { "{found.join(", ")} and {last}" }
 }
 
 fn bundle_of(desk: Desk, sheet: Sheet) -> List<Sheet> {
@@ -190,13 +221,23 @@ fn expect_panel(tab: BrowserTab, model: Model) {
     == [model.past.is_empty(), model.future.is_empty(), desk.moves == 0, is_over]
 }
 
+fn expect_trail(tab: BrowserTab, model: Model) {
+  made = model.past[model.past.size - model.now.desk.moves..].map(it => it.line)
+  undone = model.undone_lines().map(line => "{line} Undone.")
+  expect trail(tab) == made + [model.now.line] + undone
+  expect tab.texts(css(".trail [aria-current=step]")) == [model.now.line]
+  expect tab.texts(css(".trail .undone")) == undone
+}
+
 fn expect_same(tab: BrowserTab, model: Model) {
   expect_announcement(tab, model)
   expect_drawing(tab, model)
   expect_panel(tab, model)
+  expect_trail(tab, model)
 }
 
 // Single moves seldom end a game, so `wander` slides a sheet three times, and `solve` finishes.
+// `choose` counts round the entries of the trail that Undo or Redo would come to.
 type Step =
   | slide(Direction)
   | wander(Int, Direction, Direction, Direction)
@@ -205,6 +246,7 @@ type Step =
   | redo
   | restart_desk
   | reload
+  | choose(Int)
 
 fn slide_on_both(tab: BrowserTab, edit model: Model, sheet: Int, direction: Direction) {
   if sheet != model.held {
@@ -242,6 +284,12 @@ fn take_step(tab: BrowserTab, edit model: Model, step: Step) {
       tab.press("r")
       model.restart()
     }
+    :choose(count) => {
+      move = count % (model.now.desk.moves + 1 + model.redoable().size)
+      choose(tab, move)
+      while model.now.desk.moves > move { model.undo() }
+      while model.now.desk.moves < move { model.redo() }
+    }
     :reload => {
       tab.reload()
       model = Model { ..Model(model.level), best: model.best }
@@ -253,9 +301,7 @@ fn take_step(tab: BrowserTab, edit model: Model, step: Step) {
 
 // Returns how the game stood after each step.
 fn play_on_both(number: DeskNumber, steps: [Step]) -> List<Outcome> {
-  tab = open_blank_tab()
-  tab.set_reduced_motion(true)
-  tab.visit("/?desk={number}")
+  tab = open_wide(number)
   var model = Model(level_numbered(number)), outcomes = List<Outcome>()
   expect_same(tab, model)
   for step in steps {
@@ -269,7 +315,7 @@ fn play_on_both(number: DeskNumber, steps: [Step]) -> List<Outcome> {
 fn draw_direction(edit rng: Rng) -> Direction { Direction.all[rng.below(4)] }
 
 fn draw_step(edit rng: Rng, sheets: Int) -> Step {
-  match rng.below(20) {
+  match rng.below(23) {
     0..=1 => :slide(draw_direction(edit rng))
     2..=8 => :wander(
       rng.below(sheets),
@@ -281,6 +327,7 @@ fn draw_step(edit rng: Rng, sheets: Int) -> Step {
     11..=14 => :undo
     15..=16 => :redo
     17..=18 => :restart_desk
+    19..=21 => :choose(rng.below(1000))
     else => :reload
   }
 }

@@ -1,12 +1,27 @@
 // What things are called.
 import ./rules/desk { Desk }
 import ./rules/grid { Area, Square }
+import ./rules/route { Move }
 
 // Sheets are numbered within their set, from the top of the pile down.
 pub fn sheet_name(desk: Desk, position: Int) -> Text {
   topic = desk.sheets[position].topic
   if desk.sheets.count(sheet => sheet.topic == topic) == 1 { return topic.title }
   "{topic.title} {desk.sheets[position..].count(sheet => sheet.topic == topic)}"
+}
+
+pub fn move_name(desk: Desk, move: Move) -> Text {
+  "{sheet_name(desk, move.sheet)} {move.direction.name}"
+}
+
+// The sheets in the jaws, from the top down.
+pub fn bitten_names(desk: Desk) -> Text {
+  names = desk.layers_at(desk.surface.jaws).reversed().map(layer => sheet_name(desk, layer))
+  match names {
+    [] => "nothing"
+    [only] => "{only} alone"
+    else => "{names[..names.size - 1].join(", ")} and {names[names.size - 1]}"
+  }
 }
 
 // The picture in words, for a screen reader. Columns and rows count from 1.

@@ -1,4 +1,4 @@
-.controls { display: flex; flex-wrap: wrap; align-items: center; justify-content: space-between; gap: 0.6rem; }
+.controls { display: flex; flex-wrap: wrap; align-items: center; justify-content: space-between; gap: 0.6rem 0.4rem; }
 button { touch-action: manipulation; }
 
 .arrows { display: grid; grid-template-areas: ". up ." "left down right"; gap: 0.25rem; }
@@ -8,11 +8,13 @@ button { touch-action: manipulation; }
 .right { grid-area: right; --turn: 90deg; }
 .arrows :global(svg) { rotate: var(--turn); }
 
-.actions { display: grid; grid-template-columns: 1fr 1fr; gap: 0.25rem; }
-.actions button { padding-inline: 0.5rem; }
+/* These make room for the arrows by putting each word under its icon. */
+.actions { display: grid; flex: 1; grid-template-columns: repeat(3, minmax(2.75rem, auto)); gap: 0.25rem; max-width: 18rem; }
+.actions button { flex-direction: column; gap: 0; padding: 0.15rem 0; font-size: 0.75rem; }
+#open-trail { grid-area: 1 / 3; }
 
-/* A finger gets larger arrows, so the other buttons make room by putting each word under its icon. */
-@media (any-pointer: coarse) {
-  .actions { flex: 1; max-width: 14rem; }
-  .actions button { flex-direction: column; gap: 0; padding: 0.15rem 0.25rem; font-size: 0.75rem; }
+/* A wide window always shows the trail. */
+@media (min-width: 78rem) and ((min-height: 40rem) or (not (any-pointer: coarse))) {
+  .actions { grid-template-columns: 1fr 1fr; }
+  #open-trail { display: none; }
 }

@@ -3,6 +3,7 @@ import icons { Icon }
 import ../game
 import ../hints
 import ../rules/grid { Direction }
+import ./paper_trail
 
 pub view Controls() {
   <div class="controls">
@@ -39,6 +40,9 @@ pub view Controls() {
         on.click={hints.ask()}
       >
         <Icon name={icons.lightbulb}/>"Hint"
+      </button>
+      <button id="open-trail" data-tip="List the moves so far" on.click={paper_trail.open()}>
+        <Icon name={icons.footprints}/>"Trail"
       </button>
     </div>
   </div>
