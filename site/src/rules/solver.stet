@@ -62,6 +62,20 @@ pub fn Search.advance(edit self, effort: Int) -> Progress {
   :searching
 }
 
+// Whether the search has already gone far enough to show that no game ends within `moves` in all.
+pub fn Search.rules_out(self, moves: Int) -> Bool {
+  claim if result {
+    every route: List<Move> {
+      if finishes(@start(), route) { @start().moves + route.size > moves }
+    }
+  }
+
+  proof frontier_bounds_routes(@tree)
+  best = @tree.frontier.peek() else return true
+  proof heap_root_is_minimum(@tree.frontier.items(), is_more_promising)
+  best.total > moves
+}
+
 // Of two equally good candidates, the one that's further along is likelier to finish soon.
 fn is_more_promising(a: Candidate, b: Candidate) -> Bool {
   (a.total, b.moves, b.node) < (b.total, a.moves, a.node)
