@@ -2,6 +2,7 @@
 import widgets/shortcuts { Command }
 import ./game
 import ./hints
+import ./question
 import ./rules/grid { Direction }
 
 pub type Action =
@@ -12,6 +13,7 @@ pub type Action =
   | redo
   | restart_desk
   | hint
+  | question
   | next_desk
 
 pub const commands: List<Command<Action>> = [
@@ -25,6 +27,7 @@ pub const commands: List<Command<Action>> = [
   Command { id: :redo, label: "Redo", keys: "y" },
   Command { id: :restart_desk, label: "Restart", keys: "r" },
   Command { id: :hint, label: "Hint", keys: "h" },
+  Command { id: :question, label: "What went wrong?", keys: "q" },
   Command { id: :next_desk, label: "Next desk, once this one is filed", keys: "n" },
 ]
 
@@ -46,6 +49,7 @@ pub fn press(event: KeyEvent) {
     :redo => game.redo()
     :restart_desk => game.restart_desk()
     :hint => hints.ask()
+    :question => question.ask()
     :next_desk => game.go_to_next_desk()
   }
 }

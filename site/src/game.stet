@@ -25,6 +25,14 @@ pub var is_dug_out = false
 // This goes up with every change to the game.
 pub var version = 0
 
+// This goes up with every change of position or desk but a move.
+var jumps = 0
+
+// No two visits to a position are the same, even if the desk is.
+pub data Position { jumps: Int, moves: Int }
+
+pub live position = Position { jumps: @jumps, moves: @desk.moves }
+
 // Why the latest try at a move failed, until something else happens.
 pub var refusal: Refusal? = none
 
@@ -103,6 +111,7 @@ pub fn restart_desk() {
 }
 
 fn note_jump() {
+  @jumps += 1
   @has_just_bitten = false
   note_change()
 }

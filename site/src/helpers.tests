@@ -1,4 +1,4 @@
-import test_tabs { BrowserTab, css, open_blank_tab }
+import test_tabs { BrowserTab, becomes_true, css, open_blank_tab }
 
 // Presses each of the keys, which are separated by spaces.
 pub fn press_all(tab: BrowserTab, keys: Str) {
@@ -37,3 +37,21 @@ pub fn trail(tab: BrowserTab) -> List<Text> { tab.texts(css(".trail li")) }
 
 // Clicks a move in the trail, by its number. "Start" is 0.
 pub fn choose(tab: BrowserTab, move: Int) { tab.click(css("#entry-{move}")) }
+
+// `moves` is as in "Budget 1 up, Lunch menu left".
+pub fn slide_all(tab: BrowserTab, moves: Str) {
+  for move in moves.split(',') {
+    (name, some(direction)) = move.trim().cut_last(' ') else panic("{move} isn't a move")
+    tab.click(css(".layers button", showing: name))
+    tab.press(direction)
+  }
+}
+
+// Asks what went wrong, or for a hint, and returns what the stapler says once it has thought.
+pub fn reply_to(tab: BrowserTab, key: Str) -> Text {
+  tab.press(key)
+  expect becomes_true(60s, () => not said(tab).contains("Hang on."))
+  said(tab)
+}
+
+pub fn offers(tab: BrowserTab) -> List<Text> { tab.texts(css(".speech button")) }

@@ -5,8 +5,8 @@ import ./rules/grid { Direction }
 import ./rules/solver { Search }
 
 // The search looks at this many desks between frames, and gives up after this many frames.
-const effort_per_frame = 200
-const patience = 250
+pub const effort_per_frame = 200
+pub const patience = 250
 
 // Advice is only good for the version of the game that it was given for.
 var latest: (Int, Advice)? = none
@@ -41,6 +41,8 @@ pub action ask() {
 
   give(:stumped)
 }
+
+pub fn dismiss() { @latest = none }
 
 fn give(take given: Advice) {
   game.forget_refusal()  // Or the stapler would go on explaining that instead.

@@ -124,10 +124,11 @@ fn expect_announcement(tab: BrowserTab, model: Model) {
   if not mixed.is_empty() {
     expect alert == "Report spoiled. I've stapled {mixed[0]} to {mixed[1..].join(" and ")}."
     expect said(tab) == alert and tab.texts(css(".stamp")) == ["SPOILED"]
-    expect tab.texts(css(".speech button")) == ["Take it back"]
+    expect tab.texts(css(".speech button")) == ["What went wrong?", "Take it back"]
   } else if desk.outcome() == :finished {
     stars = if desk.moves == par { 3 } else if desk.moves == par + 3 { 2 } else { 1 }
     expect alert == "" and said(tab).starts_with("All filed. {desk.moves} moves")
+    expect tab.texts(css(".speech button")).has("What went wrong?") == (desk.moves > par)
     expect tab.texts(css(".stamp")) == ["FILED"] and tab.count(css(".speech .earned")) == stars
   } else {
     expect alert == "" and not said(tab).is_empty() and not said(tab).starts_with("All filed.")

@@ -1,10 +1,12 @@
 // What the stapler says. It's the game's only narrator, so each line has to tell the truth.
 import ./rules/desk { Desk, Refusal, moves_per_bite }
+import ./rules/inquest { Fate, Verdict }
 import ./rules/level { Level }
 import ./rules/pile { Topic }
 import ./rules/play { Bite, Play }
 import ./rules/route { Move }
-import ./words { sheet_name }
+import ./rules/trail { Trail }
+import ./words { move_name, sheet_name }
 
 const small_talk: List<Text> = [
   "Take your time. I'm paid by the bite.",
@@ -82,5 +84,30 @@ pub fn advise(level: Level, desk: Desk, advice: Advice) -> Text {
       "Slide {sheet_name(desk, moves[0].sheet)} {moves[0].direction.name}, if you must. "
         + "There's a finish in {moves.size.with_noun("move", "moves")}, {outlook}."
     }
+  }
+}
+
+// The answer to "What went wrong?". `found` is none until there is one.
+pub fn answer(trail: Trail, found: Verdict?) -> Text {
+  Verdict { par, desk, .. } = found else return "Hang on. I'm thinking back over it."
+  if par == :kept { return "Nothing went wrong. Try not to look so surprised." }
+  if par is :lost_by(_) and par == desk { return fate_remark(trail, par, "both par and the desk") }
+  "{fate_remark(trail, par, "par")} {fate_remark(trail, desk, "the desk")}"
+}
+
+// Only the desk is ever spoken of as kept, since keeping par means that nothing went wrong.
+fn fate_remark(trail: Trail, fate: Fate, stake: Str) -> Text {
+  match fate {
+    :kept => {
+      is_filed = trail.present().desk.outcome() == :finished
+      if is_filed { "The desk wasn't lost." } else { "The desk isn't lost." }
+    }
+    :lost_by(index) => {
+      entry = trail.entries[index]
+      move = entry.move else panic("the start can't be to blame")
+      "Move {entry.play.desk.moves}, {move_name(entry.play.desk, move)}, lost {stake}."
+    }
+    :lost_somewhere => "I can't tell which move lost {stake}."
+    :unknown => "I can't tell whether {stake} is lost."
   }
 }

@@ -33,12 +33,26 @@
 .finished { --fill: light-dark(#e2f5e4, #17351f); --edge: light-dark(#23703a, #7fd197); }
 .words { flex: 1; }
 .ending { display: flex; align-items: center; gap: 0.75rem; }
-p { margin: 0; }
+button:not(.primary) { background: var(--card); box-shadow: 0 0 0 1px var(--edge); }
+p { display: inline; margin: 0; }
 strong { color: var(--edge); font-family: var(--font-heading); }
+
+/* An answer, or a second button, has to fit in the same room. */
+.crowded { gap: 0.4rem; padding-block: 0.15rem; font-size: 0.9rem; line-height: 1.2; }
+
+@container (max-width: 42rem) {
+  .crowded button { width: min-content; min-width: 3.9rem; padding: 0 0.25rem; font-size: 0.8rem; line-height: 1.1; white-space: normal; }
+  .crowded .ask { min-width: 4.8rem; }
+  .crowded .ending button { white-space: nowrap; width: auto; }
+}
 
 @container (max-width: 32rem) {
   .speech { gap: 0.4rem; min-height: 4.9rem; padding: 0.15rem 0.6rem; font-size: 0.95rem; }
   .spoiled, .finished { font-size: 0.85rem; line-height: 1.25; }
   .ending { flex-direction: column; gap: 0.2rem; }
   button { padding-inline: 0.5rem; font-size: inherit; }
+  .crowded { gap: 0.25rem; padding: 0.1rem 0.4rem 0.1rem 0.5rem; font-size: 0.85rem; line-height: 1.15; }
+  .crowded:not(.playing) { font-size: 0.78rem; }
+  .crowded button { min-width: 3.3rem; font-size: 0.75rem; }
+  .crowded .ask { min-width: 2.9rem; }
 }

@@ -2,39 +2,67 @@
 import ./game
 import ./hints
 import ./picture/scale { center, picture_width, side_margin }
+import ./question
 import ./remarks
 import ./rules/level { stars_for }
 import ./stars { StarRow }
 
+// Asking the question dismisses a hint, so if there's a hint too, it was asked for later.
+live is_answering = question.is_asked and hints.advice is none
+
+live answer: Text = remarks.answer(game.history.trail, question.verdict)
+
+// A refusal is only for now, so it doesn't take the place of an answer.
 live comment: Text = if game.refusal is some(why) {
-  remarks.excuse(why)
+  if @is_answering { "{remarks.excuse(why)} {@answer}" } else { remarks.excuse(why) }
 } else if hints.advice is some(advice) {
   remarks.advise(game.level, game.desk, advice)
+} else if @is_answering {
+  @answer
 } else {
   remarks.remark(game.level, game.play)
 }
+
+live offers_question = not @is_answering and match game.outcome {
+  :spoiled => true
+  :finished => game.desk.moves > game.level.par
+  :playing => hints.advice is some(:hopeless | :stumped)
+}
+
+live offers_way_back =
+  @is_answering and question.verdict is some(verdict) and verdict.way_back != :needless
 
 pub view Speech() {
   live surface = game.desk.surface
   live across = F64(center(@surface.jaws).0 + side_margin) / F64(picture_width(@surface))
 
-  <div class="speech {game.outcome.name}" style.--tail={@across}>
+  <div
+    class="speech {game.outcome.name}"
+    class.crowded={@is_answering or @offers_question}
+    style.--tail={@across}
+  >
     <div class="words">
       <p role="alert">
         if game.outcome == :spoiled {
           <strong>"Report spoiled. "</strong>
-          {remarks.damage(game.desk)}
+          <span class.sr-only={@is_answering}>{remarks.damage(game.desk)}</span>
         }
       </p>
       <p role="status">
-        if game.outcome == :finished {
-          <strong>"All filed. "</strong>
-          {remarks.verdict(game.level, game.desk.moves)}
-        } else if game.outcome == :playing {
-          {@comment}
+        match game.outcome {
+          :finished => {
+            <strong>"All filed. "</strong>
+            if @is_answering { {@answer} } else { {remarks.verdict(game.level, game.desk.moves)} }
+          }
+          :spoiled => if @is_answering { {@answer} }
+          :playing => "{@comment}"
         }
       </p>
     </div>
+    if @offers_question {
+      <button class="ask" on.click={question.ask()}>"What went wrong?"</button>
+    }
+    if @offers_way_back { <button on.click={question.go_back()}>"Go back"</button> }
     if game.outcome == :spoiled {
       <button class="primary" on.click={game.undo()}>"Take it back"</button>
     } else if game.outcome == :finished {

@@ -9,12 +9,13 @@ button { touch-action: manipulation; }
 .arrows :global(svg) { rotate: var(--turn); }
 
 /* These make room for the arrows by putting each word under its icon. */
-.actions { display: grid; flex: 1; grid-template-columns: repeat(3, minmax(2.75rem, auto)); gap: 0.25rem; max-width: 18rem; }
+.actions { display: grid; flex: 1; grid-template-columns: minmax(2.75rem, 1fr) minmax(2.75rem, 1fr) minmax(2.75rem, 1.3fr); gap: 0.25rem; max-width: 18rem; }
 .actions button { flex-direction: column; gap: 0; padding: 0.15rem 0; font-size: 0.75rem; }
+.actions .ask { grid-area: 2 / 3; padding: 0 0.2rem; line-height: 1.1; white-space: normal; }
 #open-trail { grid-area: 1 / 3; }
 
 /* A wide window always shows the trail. */
 @media (min-width: 78rem) and ((min-height: 40rem) or (not (any-pointer: coarse))) {
-  .actions { grid-template-columns: 1fr 1fr; }
+  .actions .ask { grid-row: 1 / span 2; }
   #open-trail { display: none; }
 }

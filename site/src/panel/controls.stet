@@ -2,6 +2,7 @@
 import icons { Icon }
 import ../game
 import ../hints
+import ../question
 import ../rules/grid { Direction }
 import ./paper_trail
 
@@ -40,6 +41,14 @@ pub view Controls() {
         on.click={hints.ask()}
       >
         <Icon name={icons.lightbulb}/>"Hint"
+      </button>
+      <button
+        class="ask"
+        data-tip="Find the moves that lost par and the desk"
+        data-tip-keys="Q"
+        on.click={question.ask()}
+      >
+        "What went wrong?"
       </button>
       <button id="open-trail" data-tip="List the moves so far" on.click={paper_trail.open()}>
         <Icon name={icons.footprints}/>"Trail"

@@ -3,15 +3,22 @@ import browser
 import icons { Icon }
 import page
 import ../game
+import ../question
 import ../rules/trail { Entry }
 import ../words { bitten_names, move_name }
 
 // A wide window has room to show the trail all the time, and ignores this.
 pub var is_open = false
 
+// The number of the move to keep in view, which is the present one unless another is to blame.
+live spotlight: Int = match (question.verdict?.desk, question.verdict?.par) {
+  (some(:lost_by(i)), _) | (_, some(:lost_by(i))) => game.history.trail.entries[i].play.desk.moves
+  else => game.desk.moves
+}
+
 pub fn open() {
   @is_open = true
-  Window.focus("entry-{game.desk.moves}")
+  Window.focus("entry-{@spotlight}")
 }
 
 fn close() {
@@ -29,11 +36,11 @@ fn bring_into_view(move: Int) {
 }
 
 pub view PaperTrail() {
-  task keep_the_present_in_view {
-    restart on game.desk.moves, @is_open
+  task follow_spotlight {
+    restart on @spotlight, @is_open, game.position
 
     await next_draw()
-    bring_into_view(game.desk.moves)
+    bring_into_view(@spotlight)
   }
 
   <section class="trail" class.open={@is_open} on.keydown.escape={close()}>
@@ -54,6 +61,8 @@ pub view PaperTrail() {
             on.click={game.go_to(i)}
           >
             <Story entry={entry}/>
+            if question.verdict?.par == :lost_by(i) { <b class="blame par">" Lost par."</b> }
+            if question.verdict?.desk == :lost_by(i) { <b class="blame desk">" Lost the desk."</b> }
             if i > game.history.trail.at { <span class="sr-only">" Undone."</span> }
           </button>
         </li>

@@ -1,5 +1,5 @@
 import test_tabs { BrowserTab, css, open_blank_tab, open_tab }
-import ../helpers { drawn_at, figures, press_all, said, sheet_at }
+import ../helpers { drawn_at, figures, press_all, said, sheet_at, slide_all }
 
 with test_tabs
 
@@ -52,14 +52,6 @@ test "the stapler lunges at a bite, but not when that bite is undone" {
   expect tab.count(css(".biting")) == 1
   tab.press("z")
   expect tab.count(css(".biting")) == 0
-}
-
-fn slide_all(tab: BrowserTab, moves: Str) {
-  for move in moves.split(',') {
-    (name, some(direction)) = move.trim().cut_last(' ') else panic("{move} isn't a move")
-    tab.click(css(".layers button", showing: name))
-    tab.press(direction)
-  }
 }
 
 // How many one-sheet staples and how many joining ones show on a sheet.

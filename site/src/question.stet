@@ -1,0 +1,41 @@
+// "What went wrong?", which is asked about one position and lasts as long as the game stays there.
+import ./game
+import ./hints { effort_per_frame, patience }
+import ./rules/inquest { Inquest, Verdict }
+
+var asked_at: game.Position? = none
+var found: Verdict? = none
+
+pub live is_asked = @asked_at == game.position
+
+// This is none while the stapler is thinking.
+pub live verdict: Verdict? = if @is_asked { @found } else { none }
+
+pub fn ask() {
+  hints.dismiss()
+  game.forget_refusal()
+  if @is_asked { return }
+  @asked_at = game.position
+  @found = none
+  think()
+}
+
+action think() {
+  restart if running
+
+  var inquest = Inquest(game.history.trail, game.level.par, effort_per_frame * patience)
+  while @is_asked and @found is none {
+    @found = inquest.advance(effort_per_frame)
+    _ = await Window.next_frame()
+  }
+}
+
+pub fn go_back() {
+  way_back = @verdict?.way_back else return
+  @asked_at = none
+  match way_back {
+    :entry(entry) => game.go_to(entry)
+    :restart_desk => game.restart_desk()
+    :needless => {}
+  }
+}
