@@ -87,6 +87,8 @@ pub fn advise(level: Level, desk: Desk, advice: Advice) -> Text {
   }
 }
 
+pub const warning = "The desk can't be finished now. You did ask me to say."
+
 // The answer to "What went wrong?". `found` is none until there is one.
 pub fn answer(trail: Trail, found: Verdict?) -> Text {
   Verdict { par, desk, .. } = found else return "Hang on. I'm thinking back over it."

@@ -31,6 +31,7 @@
 
 .spoiled { --fill: light-dark(#ffe3df, #4a1a17); --edge: light-dark(#b3241d, #ff8d7e); }
 .finished { --fill: light-dark(#e2f5e4, #17351f); --edge: light-dark(#23703a, #7fd197); }
+.warned { --fill: light-dark(#fff1cc, #45340f); --edge: light-dark(#8a5a00, #ffc857); }
 .words { flex: 1; }
 .ending { display: flex; align-items: center; gap: 0.75rem; }
 button:not(.primary) { background: var(--card); box-shadow: 0 0 0 1px var(--edge); }

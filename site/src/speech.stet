@@ -6,27 +6,35 @@ import ./question
 import ./remarks
 import ./rules/level { stars_for }
 import ./stars { StarRow }
+import ./warnings
 
 // Asking the question dismisses a hint, so if there's a hint too, it was asked for later.
 live is_answering = question.is_asked and hints.advice is none
 
 live answer: Text = remarks.answer(game.history.trail, question.verdict)
 
-// A refusal is only for now, so it doesn't take the place of an answer.
+// What the stapler has found out about the game, unless a hint has the bubble.
+live news: Text? = if @is_answering {
+  @answer
+} else if warnings.is_warning and hints.advice is none {
+  remarks.warning
+} else {
+  none
+}
+
+// A drag may go on being refused, and that mustn't hide the news.
 live comment: Text = if game.refusal is some(why) {
-  if @is_answering { "{remarks.excuse(why)} {@answer}" } else { remarks.excuse(why) }
+  if @news is some(news) { "{remarks.excuse(why)} {news}" } else { remarks.excuse(why) }
 } else if hints.advice is some(advice) {
   remarks.advise(game.level, game.desk, advice)
-} else if @is_answering {
-  @answer
 } else {
-  remarks.remark(game.level, game.play)
+  @news else remarks.remark(game.level, game.play)
 }
 
 live offers_question = not @is_answering and match game.outcome {
   :spoiled => true
   :finished => game.desk.moves > game.level.par
-  :playing => hints.advice is some(:hopeless | :stumped)
+  :playing => warnings.is_warning or hints.advice is some(:hopeless | :stumped)
 }
 
 live offers_way_back =
@@ -39,6 +47,7 @@ pub view Speech() {
   <div
     class="speech {game.outcome.name}"
     class.crowded={@is_answering or @offers_question}
+    class.warned={warnings.is_warning}
     style.--tail={@across}
   >
     <div class="words">

@@ -3,6 +3,7 @@ import icons { Icon }
 import ./dialogs/help { Help }
 import ./dialogs/timesheet { Timesheet }
 import ./sounds
+import ./warnings
 
 pub view Toolbar() {
   var shows_desks = false
@@ -10,7 +11,11 @@ pub view Toolbar() {
 
   <header>
     <h1>"The Bored Stapler"</h1>
-    <button class="ghost" on.click={@shows_desks = true}>
+    <label data-tip="Say so as soon as the desk can't be finished">
+      <input type="checkbox" role="switch" checked={warnings.is_on} on.change={warnings.set(checked)}/>
+      "Warn me"
+    </label>
+    <button class="ghost desks" on.click={@shows_desks = true}>
       <Icon name={icons.calendar_days}/>"Desks"
     </button>
     <button

@@ -1,0 +1,84 @@
+import test_tabs { BrowserTab, becomes_true, css, role, wait }
+import ./helpers { figures, offers, open_wide, press_all, reply_to, said, sheet_at, slide_all }
+
+with test_tabs
+
+const warning = "The desk can't be finished now. You did ask me to say."
+
+fn is_warned(tab: BrowserTab) -> Bool { becomes_true(2s, () => said(tab).ends_with(warning)) }
+
+fn open_with_warnings(desk: Int) -> BrowserTab {
+  tab = open_wide(desk)
+  tab.click("Warn me")
+  tab
+}
+
+test "the switch starts off and is kept, and then a lost desk is told unasked" {
+  set_time_limit(120s)
+  tab = open_wide(2)
+  press_all(tab, "left right")
+  expect not tab.is_checked("Warn me") and not is_warned(tab)
+  tab.click("Warn me")
+  tab.reload()
+  expect tab.is_checked("Warn me")
+  tab.press("left")
+  expect not is_warned(tab) and offers(tab) == []
+  tab.press("right")
+  expect is_warned(tab) and offers(tab) == ["What went wrong?"]
+  expect tab.texts(css(".layers [aria-pressed=true] .name")) == ["Lunch menu"]
+  expect reply_to(tab, "q") == "Move 2, Lunch menu right, lost both par and the desk."
+  tab.press("left")
+  expect said(tab) == "Report spoiled. I've stapled the Budget to the lunch menu."
+  tab.click("Take it back")
+  expect figures(tab).starts_with("Moves 2,") and is_warned(tab)
+}
+
+test "losing par brings no warning, and a bite that loses the desk does" {
+  set_time_limit(120s)
+  tab = open_with_warnings(5)
+  for move in [
+    "Minutes 2 up", "Minutes 2 left", "Budget 1 left", "Minutes 2 left", "Minutes 1 up",
+  ] {
+    slide_all(tab, move)
+    before = said(tab)
+    expect not is_warned(tab) and said(tab) == before
+  }
+
+  slide_all(tab, "Budget 1 up")
+  expect is_warned(tab)
+}
+
+test "a warning stands through more moves and refusals, until the desk is saved or it's turned off" {
+  set_time_limit(120s)
+  tab = open_with_warnings(15)
+  press_all(tab, "w left")
+  expect is_warned(tab)
+  tab.press("right")
+  expect figures(tab).starts_with("Moves 2,") and said(tab) == warning
+  tab.press("up")
+  expect said(tab) == "That's the edge of the desk. It doesn't count as a move. {warning}"
+  if each(false, true) { press_all(tab, "z z") } else { tab.click("Warn me") }
+  expect not is_warned(tab) and offers(tab) == []
+}
+
+test "a warning doesn't end a drag, or move the desk under it" {
+  tab = open_with_warnings(2)
+  desk = tab.bounding_box(css(".board"))
+  tab.point_at(css(".board"), 250.0, 50.0)
+  tab.pointer_down()
+  for x in [150.0, 250.0] { tab.point_at(css(".board"), x, 50.0) }
+  expect is_warned(tab) and tab.bounding_box(css(".board")) == desk
+  tab.point_at(css(".board"), 350.0, 50.0)
+  expect sheet_at(tab, "Lunch menu") == "2,0" and figures(tab).starts_with("Moves 3,")
+}
+
+test "a check that's overtaken by a restart brings no warning" {
+  set_time_limit(120s)
+  tab = open_with_warnings(244)
+  press_all(tab, "s right s s right w right w w down down")
+  expect not said(tab).ends_with(warning)
+  tab.press("r")
+  expect not becomes_true(10s, () => said(tab).ends_with(warning))
+  tab.press("z")
+  expect becomes_true(30s, () => said(tab).ends_with(warning))
+}
