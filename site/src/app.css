@@ -38,7 +38,7 @@ h2 { margin: 0; font: 700 1.25rem var(--font-heading); }
 @media (min-width: 78rem) and ((min-height: 40rem) or (not (any-pointer: coarse))) {
   .office { --panel-width: 35rem; }
   aside { grid-template-columns: minmax(0, 1fr) 13.5rem; column-gap: 1rem; }
-  aside > :global(.trail) { grid-area: 1 / 2 / span 6; contain: size; }
+  aside > :global(.trail) { grid-area: 1 / 2 / span 6; max-height: calc(100dvh - 6rem); contain: size; }
 }
 
 /* In any other, it opens in place of the controls and the pile. */

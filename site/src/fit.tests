@@ -38,7 +38,7 @@ fn expect_fit(tab: BrowserTab) {
     expect not tab.overflows_horizontally(css("html"))
     buttons = tab.bounding_boxes(css("button"))
     for i, button in buttons { expect not buttons[..i].any(other => other.overlaps(button)) }
-    for label in ["Undo", "Redo", "Restart", "Hint"] {
+    for label in ["Undo", "Redo", "Restart", "Hint", "Trail", css(".controls .ask")] {
       expect not tab.overflows_horizontally(label)
     }
   }

@@ -1,7 +1,7 @@
 // That a player with a touch screen can see what the stapler says, and the game that it's about.
 import random
-import test_tabs { BoundingBox, BrowserTab, becomes_true, css, open_blank_tab }
-import ./helpers { press_all, said }
+import test_tabs { BoundingBox, BrowserTab, becomes_true, css, open_blank_tab, wait }
+import ./helpers { figures, offers, press_all, said, sheet_at }
 import ./rules/catalog { level_numbered }
 import ./rules/solver { Search }
 import ./rules/grid { Direction }
@@ -43,7 +43,7 @@ fn Phone.expect_bubble(self) {
 // The bubble, the desk, the controls and the pile are all on the screen, with none over another.
 fn Phone.expect_whole_game(self) {
   @expect_bubble()
-  boxes = @tab.bounding_boxes(css(".speech, .board, .controls button, .layers button"))
+  boxes = @tab.bounding_boxes(css(".speech, .board, .controls button, .layers button, label"))
   expect boxes.filter(box => not @shows(box)) == []
   for i, box in boxes { expect boxes[..i].filter(other => other.overlaps(box)) == [] }
   expect @tab.bounding_boxes(css("main button")).filter(it => min(it.width, it.height) < finger)
@@ -67,6 +67,38 @@ test "a hint's bad news is seen along with the desk, the controls and all seven 
   phone.expect_whole_game()
 }
 
+// The bubble, the desk and the open trail are all on the screen, with none over another.
+fn Phone.expect_trail(self) {
+  @expect_bubble()
+  boxes = @tab.bounding_boxes(css(".speech, .board, .trail"))
+  expect boxes.size == 3 and boxes.filter(box => not @shows(box)) == []
+  for i, box in boxes { expect boxes[..i].filter(other => other.overlaps(box)) == [] }
+  expect @tab.bounding_box(css(".trail ol")).height >= 4.0 * finger
+  expect @tab.bounding_boxes(css("main button")).filter(it => min(it.width, it.height) < finger)
+    == []
+}
+
+test "the answer is seen along with the whole game, and the trail along with the desk" {
+  set_time_limit(120s)
+  phone = ask_about_a_hopeless_desk(each(tightest))
+  tab = phone.tab
+  tab.tap(css(".speech .ask"))
+  expect becomes_true(30s, () => offers(tab) == ["Go back"])
+  expect said(tab) == "Move 1, Lunch menu left, lost both par and the desk."
+  phone.expect_whole_game()
+  wait(1s)  // Any sooner, and the page takes a tap in the same place for half of a double tap.
+  tab.tap("Go back")
+  expect figures(tab).starts_with("Moves 0,") and sheet_at(tab, "Lunch menu") == "2,0"
+
+  tab.tap("Trail")
+  tab.scroll_by(css(".trail"), 0.0, 2000.0)
+  tab.tap(css(".trail li button", showing: "1. Lunch menu left"))
+  expect sheet_at(tab, "Lunch menu") == "1,0"
+  phone.expect_trail()
+  tab.tap("Close the trail")
+  phone.expect_whole_game()
+}
+
 test "a phone that's held sideways shows the news of a spoiled report, and the whole desk" {
   phone = Phone((667, 375), 2)
   phone.tab.tap(css(".layers button", showing: "Lunch menu"))
@@ -87,6 +119,8 @@ table Standing | desk: Int | words: Str          | keys: Str {
   advised      | 299       | "if you must"       | "s right right w w right s s right h"
   spoiled      | 15        | "and the Pitch and" | "s s s up down up"
   finished     | 1         | "almost felt"       | "right right down"
+  over_par     | 1         | "The desk wasn't"   | "right left down right s up w right q"
+  answered     | 5         | "lost the desk"     | "w up left w w left w w left s up s up up down right q"
 }
 
 fn Phone.at(standing: Standing) -> Phone {
@@ -97,16 +131,61 @@ fn Phone.at(standing: Standing) -> Phone {
 }
 
 // The sizes include those on either side of each change of layout.
+fn large_enough() -> List<(Int, Int)> {
+  var screens = List<(Int, Int)>()
+  for width in [360, 412, 540, 639, 640, 667, 736, 737, 844, 920, 1024, 1247, 1248, 1366] {
+    for height in [375, 430, 560, 639, 640, 641, 768, 769, 1024] {
+      if tightest.any(((across, down)) => width >= across and height >= down) {
+        screens.push((width, height))
+      }
+    }
+  }
+
+  screens
+}
+
 test "the whole game is in view on every screen that's large enough" {
   set_time_limit(300s)
   var phone = Phone.at(each(Standing.all))
-  for width in [360, 412, 540, 639, 640, 667, 736, 737, 844, 920, 1024, 1366] {
-    for height in [375, 430, 560, 639, 640, 641, 768, 769, 1024] {
-      if not tightest.any(((across, down)) => width >= across and height >= down) { continue }
-      phone.resize(width, height)
-      phone.expect_whole_game()
-    }
+  for (width, height) in large_enough() {
+    phone.resize(width, height)
+    phone.expect_whole_game()
   }
+}
+
+test "the open trail leaves the bubble and the whole desk in view, on the same screens" {
+  set_time_limit(300s)
+  var phone = Phone.at(each(Standing.refused, :spoiled, :answered))
+  phone.tab.tap("Trail")
+  for (width, height) in large_enough() {
+    phone.resize(width, height)
+    phone.expect_trail()
+  }
+}
+
+// The longest that the stapler can say at once is a refusal and then an answer that names two
+// moves.
+test "a long answer and a warning each fit the bubble, so the desk stays where it is" {
+  set_time_limit(300s)
+  var phone = Phone(tightest[0], 5)
+  phone.tab.tap("Warn me")
+  screens = tightest + [(540, 768), (920, 560), (920, 768), (1366, 768)]
+  desks = phone.desk_on(screens)
+  press_all(phone.tab, "w up left w w left w w left s up s up down down")
+  expect becomes_true(30s, () => said(phone.tab).ends_with("You did ask me to say."))
+  expect said(phone.tab).starts_with("That's the edge") and phone.desk_on(screens) == desks
+  phone.tab.press("q")
+  expect becomes_true(30s, () => said(phone.tab).ends_with("lost the desk."))
+  phone.tab.press("down")
+  expect said(phone.tab).starts_with("That's the edge") and phone.desk_on(screens) == desks
+}
+
+fn Phone.desk_on(edit self, screens: [(Int, Int)]) -> List<BoundingBox> {
+  screens.map(((width, height)) => {
+    @resize(width, height)
+    @expect_whole_game()
+    @tab.bounding_box(css(".board"))
+  })
 }
 
 test "the bubble is in full view wherever the page is scrolled to, on a screen of any size" {
@@ -141,6 +220,8 @@ fn Phone.tap_in_place(self, target: Str) {
   expect @tab.bounding_boxes(places) == before
 }
 
+const controls_question = css(".controls .ask")
+
 fn pile_button(sheet: Int) -> Text { css(".layers li:nth-last-child({sheet + 1}) button") }
 
 test "the whole game stays in view through drawn taps, and then all the way to a finish" {
@@ -149,8 +230,10 @@ test "the whole game stays in view through drawn taps, and then all the way to a
   (phone, start) = (Phone(each(tightest), number), level_numbered(number).start)
   var rng = random.stream(number, phone.width)
   slides = Direction.all.map(direction => "Slide {direction.name}")
-  targets =
-    slides + slides + ["Undo", "Redo"] + List.filled_by(start.sheets.size, i => pile_button(i))
+  targets = slides
+    + slides
+    + ["Undo", "Redo", controls_question]
+    + List.filled_by(start.sheets.size, i => pile_button(i))
   for _ in 0..25 { phone.tap_in_place(targets[rng.below(targets.size)]) }
 
   phone.tap_in_place("Restart")

@@ -46,6 +46,18 @@ pub view Help(on.close) {
           <b>"The pile keeps its order."</b>
           " Dashed lines show buried edges. To move a buried sheet, pick it from the list first."
         </li>
+        <li>
+          <b>"The paper trail"</b>
+          " lists your moves. Choose one to put the game as it was just after it. If there's no room for the list, the Trail button opens it."
+        </li>
+        <li>
+          <b>"What went wrong?"</b>
+          " names the move that lost par and the one that lost the desk, if the stapler can tell. Go back then takes you to a desk that can be finished."
+        </li>
+        <li>
+          <b>"Warn me"</b>
+          " has the stapler check after every move, and say when it's sure that the desk can't be finished. None of these three costs stars."
+        </li>
       </ul>
       <shortcuts.Sheet commands={commands}/>
     </div>

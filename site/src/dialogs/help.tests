@@ -27,3 +27,13 @@ test "the help shows each kind of staple as the desk does, and says which is whi
   expect [straight, crumpled].map(kind => tab.attribute(css(".sample {kind}"), "d")) == shapes
   expect shapes[0] != shapes[1]
 }
+
+test "the help explains the trail, the question and the warning, and gives the question's key" {
+  tab = open_tab("/")
+  tab.click("How to play")
+  for part in ["The paper trail", "What went wrong?", "Warn me"] {
+    expect tab.texts(css("dialog li b")).has(part)
+  }
+
+  expect tab.has_text(css("dialog dl"), "What went wrong?")
+}
