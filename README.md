@@ -84,8 +84,8 @@ which there's no finish at all, of the moves up to the present position.
   that are in question each time, so it doesn't search from all of them. If a search that gave up,
   or a move that has dropped off, leaves an answer in doubt, it says that it can't tell.
 - "Go back" leads to just before the move that lost the desk, or if the desk isn't lost, the one that
-  lost par. Where that move isn't named, it leads to the latest earlier position from which a finish
-  was found. Failing that it stays put if there's a finish from here, and otherwise restarts.
+  lost par. Where that move isn't named, it leads to a position from which a finish was found: the
+  earliest if the desk isn't lost, and otherwise the latest. If there's none, it restarts the desk.
 - Any change of position or desk drops the question, the answer and its marks. Picking a sheet and a
   refused move don't. Of a hint and an answer, the bubble has the one that was asked for last.
 

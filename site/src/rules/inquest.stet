@@ -158,14 +158,12 @@ fn fate_of(findings: [Finding]) -> Fate {
 
 fn Inquest.verdict(self) -> Verdict {
   (par, desk) = (fate_of(@for_par), fate_of(@for_desk))
-  way_back: WayBack = match (par, desk) {
-    (:kept, _) => :needless
-    (_, :lost_by(move)) | (:lost_by(move), :kept) => :entry(move - 1)
-    else => match @for_desk[..@trail.at].find_last_where(finding => finding == :possible) {
-      some(entry) => :entry(entry)
-      none => if desk == :kept { :entry(@trail.at) } else { :restart_desk }
-    }
+  if par == :kept { return Verdict { par, desk, way_back: :needless } }
+  entry: Int? = match (par, desk) {
+    (_, :lost_by(move)) | (:lost_by(move), :kept) => move - 1
+    (_, :kept) => @for_desk.find(:possible)  // The earliest is the nearest to par.
+    else => @for_desk.find_last_where(finding => finding == :possible)
   }
 
-  Verdict { par, desk, way_back }
+  Verdict { par, desk, way_back: entry.map(it => WayBack.entry(it)) else :restart_desk }
 }

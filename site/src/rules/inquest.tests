@@ -62,6 +62,12 @@ test "a move that has dropped off isn't blamed, and nor is the oldest that's lef
     == Verdict { par: :lost_somewhere, desk: :lost_somewhere, way_back: :restart_desk }
 }
 
+test "if only par is lost, and by a move that has dropped off, Go back goes as far as it can" {
+  var trail = played(1, "Budget 1 right, Budget 1 left, ".repeat(20) + "Budget 1 right")
+  for _ in 0..10 { trail.drop_oldest() }
+  expect verdict_on(trail, 3) == Verdict { par: :lost_somewhere, desk: :kept, way_back: :entry(0) }
+}
+
 const surface = Surface { width: 4, height: 3, jaws: Square { x: 1, y: 1 } }
 
 type Column = Int where 0 <= it <= 2
