@@ -126,6 +126,19 @@ def a_sound_that_is_cut_off_stays_cut_off(chromium):
         expect_heard(phone, SWISH, "the move after a phone call")
 
 
+def the_trail_is_silent(chromium):
+    with chromium.phone(1, EARS) as phone:
+        for direction in ["right", "right", "down"]:
+            phone.tap(f".arrows .{direction}")
+        expect_heard(phone, 3 * SWISH + CHOMP + BELL, "a finish")
+        phone.tap("#open-trail")
+        for move, count in [(1, 0), (3, 1)]:
+            time.sleep(0.6)  # Or it may be taken for half of a double tap.
+            phone.tap(f"#entry-{move}")
+            phone.wait_for(f"document.querySelectorAll('.stamp').length == {count}")
+        expect_heard(phone, [], "choosing entries of the trail")
+
+
 with browser() as chromium:
     a_first_drag_that_files_the_desk_is_never_heard(chromium)
     it_is_dropped_however_soon_the_next_move_comes(chromium)
@@ -135,6 +148,7 @@ with browser() as chromium:
     a_sound_that_is_allowed_is_heard(chromium, "files", is_touched=True, script=SLOW_START % 30)
     a_sound_that_would_start_late_is_dropped(chromium)
     a_sound_that_is_cut_off_stays_cut_off(chromium)
+    the_trail_is_silent(chromium)
 
 with browser("--autoplay-policy=no-user-gesture-required") as chromium:
     a_sound_that_is_allowed_is_heard(chromium, "files", is_touched=False)

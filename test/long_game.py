@@ -1,0 +1,75 @@
+#!/usr/bin/env python3
+"""Plays the built page in real time: the longest trail, a long search and the stamp's retreat."""
+import json
+import sys
+import time
+
+sys.dont_write_bytecode = True
+from chromium import browser
+
+MOVES = "Number(document.querySelector('.figures dd').textContent)"
+SAID = "document.querySelector('.speech .words').textContent"
+PRESS = "document.querySelector('.office').dispatchEvent(new KeyboardEvent('keydown', { key: %s, bubbles: true }))"
+RIGHT_AND_LEFT = "i % 2 ? 'ArrowLeft' : 'ArrowRight'"
+
+
+def press_all(phone, keys):
+    for key in keys.split():
+        phone.press(f"Arrow{key.title()}" if len(key) > 1 else key)
+
+
+def reply_to(phone, key):
+    phone.press(key)
+    phone.wait_for(f"!{SAID}.includes('Hang on.')")
+    return phone.value(SAID)
+
+
+def a_game_longer_than_undo_reaches_blames_no_move(chromium):
+    with chromium.phone(1, "localStorage.muted = true") as phone:
+        phone.value(f"for (let i = 0; i < 1010; i++) {PRESS % RIGHT_AND_LEFT}")
+        assert phone.value(MOVES) == 1010
+        entries = phone.value("[...document.querySelectorAll('.move')].map(it => it.textContent)")
+        assert entries == [f"{n}. Budget 1 {'right' if n % 2 else 'left'}" for n in range(10, 1011)]
+        answer = reply_to(phone, "q")
+        assert answer == "I can't tell which move lost par. The desk isn't lost.", answer
+        assert phone.value("document.querySelectorAll('.blame').length") == 0
+        phone.tap(".speech button")
+        phone.wait_for(f"{MOVES} == 10")
+        assert "There's a finish in" in reply_to(phone, "h")
+
+
+# The milliseconds from a key until the frame that shows it has been painted.
+TIME_A_KEY = """new Promise(done => {
+  const start = performance.now()
+  %s
+  requestAnimationFrame(() => setTimeout(() => done(performance.now() - start)))
+})"""
+
+
+def a_check_that_takes_seconds_delays_no_move(chromium):
+    """The search gives up on each of the last four positions, so it's running all the while."""
+    with chromium.phone(349, "localStorage.muted = localStorage['warn-me'] = true") as phone:
+        press_all(phone, "s s up s left s s right w w right")
+        times = []
+        for key in ["ArrowLeft", "z"] * 5:
+            time.sleep(0.2)
+            times.append(round(phone.value(TIME_A_KEY % (PRESS % json.dumps(key)))))
+            assert phone.value(MOVES) == (4 if key == "z" else 5)
+        print(f"With a check running, keys were drawn in {times} ms.")
+        assert sorted(times)[len(times) // 2] < 100
+
+
+def the_stamp_leaves_the_paper_within_two_seconds(chromium):
+    with chromium.phone(1, "localStorage.muted = true") as phone:
+        press_all(phone, "right left down right s up w right")
+        stamp = "document.querySelector('.stamp')"
+        ends = phone.value(f"{stamp}.getAnimations().map(it => it.effect.getComputedTiming().endTime)")
+        assert all(end < 2000 for end in ends), ends
+        phone.wait_for(f"{stamp}.getAnimations().length == 0")
+        assert phone.box(".stamp")["bottom"] <= phone.box(".leather")["top"]
+
+
+with browser() as chromium:
+    a_game_longer_than_undo_reaches_blames_no_move(chromium)
+    a_check_that_takes_seconds_delays_no_move(chromium)
+    the_stamp_leaves_the_paper_within_two_seconds(chromium)
