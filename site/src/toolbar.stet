@@ -12,7 +12,12 @@ pub view Toolbar() {
   <header>
     <h1>"The Bored Stapler"</h1>
     <label data-tip="Say so as soon as the desk can't be finished">
-      <input type="checkbox" role="switch" checked={warnings.is_on} on.change={warnings.set(checked)}/>
+      <input
+        type="checkbox"
+        role="switch"
+        checked={warnings.is_on}
+        on.change={warnings.set(checked)}
+      />
       "Warn me"
     </label>
     <button class="ghost desks" on.click={@shows_desks = true}>

@@ -1,8 +1,10 @@
 // Works out which moves of a game lost par and the desk, by asking the solver about its positions.
 import ./desk { Desk }
-import ./route { Move, finishes }
+import ./route { AnyRoute, Move, finishes, made }
 import ./solver { Search }
-import ./trail { Trail }
+import ./trail { Trail, follows }
+
+part proofs/inquest
 
 // What became of par, or of the desk. `lost_by` has the index in the trail of the move to blame.
 pub type Fate = kept | lost_by(Int) | lost_somewhere | unknown
@@ -41,7 +43,7 @@ spec fn meets(desk: Desk, route: [Move], goal: Goal) -> Bool {
 
 spec fn is_possible(trail: Trail, entry: Int, goal: Goal) -> Bool {
   0 <= entry <= trail.at
-    and any route: List<Move> { meets(trail.entries[entry].play.desk, route, goal) }
+    and any route: AnyRoute { meets(trail.entries[entry].play.desk, route.moves, goal) }
 }
 
 spec fn are_true(findings: [Finding], trail: Trail, goal: Goal) -> Bool {
@@ -51,13 +53,12 @@ spec fn are_true(findings: [Finding], trail: Trail, goal: Goal) -> Bool {
   }
 }
 
-// What's said to be lost by a move could be had just before it, and can't be just after it.
+// What's said to be lost by a move could be had at every position before it, and at none since.
 spec fn is_fair(fate: Fate, trail: Trail, goal: Goal) -> Bool {
   match fate {
     :kept => is_possible(trail, trail.at, goal)
     :lost_by(move) => 0 < move <= trail.at
-      and is_possible(trail, move - 1, goal)
-      and not is_possible(trail, move, goal)
+      and every entry in 0..=trail.at { is_possible(trail, entry, goal) == (entry < move) }
     :lost_somewhere => not is_possible(trail, trail.at, goal)
     :unknown => true
   }
@@ -94,6 +95,8 @@ pub fn Inquest.advance(edit self, effort: Int) -> Verdict? {
       }
   }
 
+  proof lost_stays_lost(@trail, :finish_within(@par))
+  proof lost_stays_lost(@trail, :finish)
   var probe = @probe.take() else @next_probe() else return @verdict()
   (entry, moves) = (probe.entry, @trail.entries[probe.entry].play.desk.moves)
   probe.patience -= effort

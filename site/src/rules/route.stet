@@ -5,6 +5,9 @@ import ./grid { Direction }
 // `sheet` is a position in the pile.
 pub data Move { sheet: Int, direction: Direction }
 
+// A List has a greatest size. This doesn't, so a proof can always put one more move in front.
+pub spec data AnyRoute { moves: List<Move> }
+
 // The desk after a move, or none if the move is refused.
 pub fn made(desk: Desk, move: Move) -> Desk? {
   claim if 0 <= move.sheet < desk.sheets.size {

@@ -4,7 +4,7 @@ import ./desk { Desk, Surface, moves_per_bite }
 import ./grid { Direction }
 import ./guess { fewest_moves_left, guess, guess_is_low }
 import ./pile { Sheet }
-import ./route { Move, finishes, is_shortest, made }
+import ./route { AnyRoute, Move, finishes, is_shortest, made }
 
 part proofs/solver
 
@@ -45,7 +45,7 @@ pub fn Search.advance(edit self, effort: Int) -> Progress {
   claim @start() == (old self).start()
   claim if result is :found(route) { is_shortest(@start(), route) }
   claim if result is :hopeless {
-    every route: List<Move> { not finishes(@start(), route) }
+    every route: AnyRoute { not finishes(@start(), route.moves) }
   }
 
   for _ in 0..effort {
@@ -65,8 +65,8 @@ pub fn Search.advance(edit self, effort: Int) -> Progress {
 // Whether the search has already gone far enough to show that no game ends within `moves` in all.
 pub fn Search.rules_out(self, moves: Int) -> Bool {
   claim if result {
-    every route: List<Move> {
-      if finishes(@start(), route) { @start().moves + route.size > moves }
+    every route: AnyRoute {
+      if finishes(@start(), route.moves) { @start().moves + route.moves.size > moves }
     }
   }
 

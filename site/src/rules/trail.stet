@@ -2,7 +2,7 @@
 import ./desk { Desk }
 import ./grid { Direction }
 import ./play { Play }
-import ./route { Move }
+import ./route { Move, made }
 
 // `move` is the one that led to `play`, and is none at the start.
 pub data Entry { play: Play, move: Move? }
@@ -16,8 +16,9 @@ pub type Trail { pub readonly entries: List<Entry>, pub readonly at: Int }
 pub spec fn follows(before: Play, entry: Entry) -> Bool {
   move = entry.move else return false
   if not (0 <= move.sheet < before.desk.sheets.size) { return false }
+  if not (before.after(move.sheet, move.direction) returns _) { return false }
   next = before.after(move.sheet, move.direction) catch _ { return false }
-  next == entry.play
+  next == entry.play and made(before.desk, move) returns _ and made(before.desk, move) == next.desk
 }
 
 pub fn Trail.new(start: Desk) -> Trail {

@@ -130,4 +130,12 @@ proof fn frontier_bounds_routes(tree: Tree) {
   } by {
     route_meets_frontier(tree, tree.start, route)
   }
+
+  claim every route: AnyRoute {
+    if finishes(tree.start, route.moves) {
+      any it in tree.frontier.items() { it.total <= tree.start.moves + route.moves.size }
+    }
+  } by {
+    route_meets_frontier(tree, tree.start, route.moves)
+  }
 }
