@@ -72,7 +72,6 @@ pub fn Search.rules_out(self, moves: Int) -> Bool {
 
   proof frontier_bounds_routes(@tree)
   best = @tree.frontier.peek() else return true
-  proof heap_root_is_minimum(@tree.frontier.items(), is_more_promising)
   best.total > moves
 }
 

@@ -8,10 +8,7 @@ proof fn route_reaches_back(trail: Trail, entry: Int, goal: Goal, route: [Move])
   claim is_possible(trail, entry - 1, goal)
 
   (before, after) = (trail.entries[entry - 1].play, trail.entries[entry])
-  prove follows(before, after)
   move = after.move else return
-  prove made(before.desk, move) == after.play.desk
-  prove ([move] + route)[1..] == route
   prove meets(before.desk, AnyRoute { moves: [move] + route }.moves, goal)
 }
 
