@@ -53,7 +53,7 @@ strong { color: var(--edge); font-family: var(--font-heading); }
   .ending { flex-direction: column; gap: 0.2rem; }
   button { padding-inline: 0.5rem; font-size: inherit; }
   .crowded { gap: 0.25rem; padding: 0.1rem 0.4rem 0.1rem 0.5rem; font-size: 0.85rem; line-height: 1.15; }
-  .crowded:not(.playing) { font-size: 0.78rem; }
+  .crowded:is(.spoiled, .finished, .refused) { font-size: 0.78rem; }
   .crowded button { min-width: 3.3rem; font-size: 0.75rem; }
   .crowded .ask { min-width: 2.9rem; }
 }

@@ -47,6 +47,7 @@ pub view Speech() {
   <div
     class="speech {game.outcome.name}"
     class.crowded={@is_answering or @offers_question}
+    class.refused={game.refusal is not none}
     class.warned={warnings.is_warning}
     style.--tail={@across}
   >
