@@ -5,9 +5,10 @@ joining whatever is in its jaws. Staple each report together in as few moves as 
 the lunch menu out of it.
 
 Drag a sheet, or pick one and use the arrow keys. The list beside the desk picks a sheet that's
-buried. There's undo, there are hints, and the **?** button lists the keys. Fifteen desks make up
-the working week, and 485 more follow as overtime. Best scores are kept in the browser, and the
-address names the desk, so it can be sent to a friend.
+buried. There's undo, there are hints, and the **?** button lists the keys. The paper trail lists
+your moves, "What went wrong?" names the ones that lost par and the desk, and "Warn me" tells you
+when a desk is lost. Fifteen desks make up the working week, and 485 more follow as overtime. Best
+scores are kept in the browser, and the address names the desk, so it can be sent to a friend.
 
     stet run --watch                  # serves it at http://127.0.0.1:8080
     stet prove                        # proves the claims
@@ -18,7 +19,8 @@ address names the desk, so it can be sent to a friend.
 On a touch screen of at least 360 by 640 pixels upright, or 667 by 375 sideways, the speech bubble,
 the whole desk, the controls and the whole pile are in view together as the page opens. Those sizes
 are of the room that the browser gives the page. A smaller screen may have to be scrolled, and the
-bubble then stays in full view at the top.
+bubble then stays in full view at the top. At those sizes and up, the bubble and the whole desk are
+also in view while the trail is open.
 
 It's written in Stet, whose pages are experimental. It has only been tried in Chromium.
 
@@ -74,11 +76,12 @@ Three things must always hold.
   off, and so does "Start".
 - A restart begins an empty trail. Undoing it brings the old one back whole, with any undone moves.
   Redo then makes the restart again, unless one of those moves has been chosen since.
-- A wide window always shows the trail. In any other, it opens in place of the controls and the pile.
-  The arrow keys slide paper even while an entry has the focus, so Tab and Enter choose one.
+- A window that's 1,248 pixels wide always shows the trail, unless it's a short touch screen. In any
+  other, the Trail button opens it in place of the controls and the pile, and on a phone the score.
+- The arrow keys slide paper even while an entry has the focus, so Tab and Enter choose one.
 
-**"What went wrong?"** names the first move after which no finish makes par, and the first after
-which there's no finish at all, of the moves up to the present position.
+**"What went wrong?"**, or Q, names the first move after which no finish makes par, and the first
+after which there's no finish at all, of the moves up to the present position.
 
 - Each of its searches gives up after trying 50,000 positions, as a hint does. It halves the moves
   that are in question each time, so it doesn't search from all of them. If a search that gave up,
@@ -91,10 +94,10 @@ which there's no finish at all, of the moves up to the present position.
 
 **"Warn me"** starts off, and is kept in the browser. While it's on, the stapler checks each position
 that the game comes to, by a move or by Undo, Redo or the trail. It has a hint's limit, and only
-speaks if it's sure that the desk can't be finished.
+speaks if it's sure that the desk can't be finished. A warning stands through any further moves.
 
 None of these costs stars or changes a best score. Within two seconds, the FILED or SPOILED stamp
-has moved off the paper.
+has moved off the paper, to the top edge of the desk. With reduced motion, it starts there.
 
 ## What's proved, and what's only tested
 
@@ -114,6 +117,17 @@ has moved off the paper.
 - If the solver finds a route, a player can make it, it finishes the desk, and no route is shorter.
   If it calls a desk hopeless, no route finishes it (`Search.advance` in site/src/rules/solver.stet).
   That covers hints from any position. It isn't proved that the solver gets to an answer.
+- Each entry of a trail is exactly what its move made of the entry before, staples and all. A move
+  alters none before it, and choosing an entry makes it the present one and alters none (`Trail` in
+  site/src/rules/trail.stet). Where Undo and Redo lead, and when moves drop off, is only tested.
+- If a move is blamed for par or the desk, that could be had from every position in the trail before
+  the move, and from none since, up to the present. If it's said to be kept, it can be had now, and
+  if it's said to be lost by a move that can't be told, it can't (`Inquest.advance` in
+  site/src/rules/inquest.stet). That it gets to an answer, and isn't in doubt without cause, is only
+  tested.
+- "Go back" is offered unless par is found to be kept. If it leads to an entry, the desk can be
+  finished from there, and the entry is just before the move that lost the desk, if one is named, or
+  else par, if the desk isn't lost. If it restarts, it relies on each desk having a finish, below.
 - An overtime desk's par is the fewest moves that finish it.
 - A finish in par earns three stars, one bite more earns two, and any longer one earns one.
 - A desk has no stars just if it has no best score, and otherwise has what that score earns against
@@ -132,17 +146,23 @@ shows what they return.
   page panics if it doesn't.
 - That each number names the desk that it always has. All 500 layouts and pars are compared with
   site/src/rules/published_desks.txt.
-- All that the page shows and does. The announcement of a spoiled report, the drawing and the panel
-  are compared with a model after every move, undo, redo, restart and reload of fourteen drawn
-  games. Dragging, hints, saving, the stapler's other remarks and which way is up have examples.
+- All that the page shows and does. The announcement of a spoiled report, the drawing, the panel and
+  the trail are compared with a model after every move, undo, redo, restart, choice of an entry and
+  reload of fourteen drawn games. Dragging, hints, answers, warnings, the stamp, saving, the
+  stapler's other remarks and which way is up have examples.
+- That Undo, Redo and the trail go where extra/undo would, on generated games.
+- That the question names the moves that a plain search of every position does, on generated games
+  on a small desk, and that a hint finds a finish after "Go back". test/long_game.py asks after
+  1,010 moves, and times moves while "Warn me" is searching.
 - That the list has each overtime desk once, with its stars, and that the totals add up.
   test/list_speed.py checks that it opens within half a second, with all 500 desks finished.
 - That nothing sticks out sideways on six screens from 320 to 1180 pixels wide, with a touch screen
   and without. On 36 screens, from 280 pixels high, the whole desk can be seen at once and leaves a
   finger room to scroll.
-- That the whole game is in view, with 44 pixels each way for every button in it. That's tried on 88
-  touch screens with four positions, and on the two smallest with every greeting and through six
-  drawn games. On seven small screens, the bubble stays in view however the page is scrolled.
+- That the whole game is in view, with 44 pixels each way for every button in it. That's tried on 106
+  touch screens with six positions, and on the two smallest with every greeting and through six
+  drawn games. The open trail is tried on the 106 too. On seven small screens, the bubble stays in
+  view however the page is scrolled.
 - Which sounds play, and that none is kept for a later move. test/sounds.py listens to the built page
   in Chromium, before and after its first touch, and with audio that's slow or interrupted.
 
@@ -150,14 +170,17 @@ No test judges how the sounds sound, or watches the animations.
 
 ## The code
 
-The page is in site/src. rules/ has the rules, the desks and the solver, with no vars or views, and
-rules/proofs/ has the solver's lemmas. game.stet holds the game that's being played. picture/ draws
-the desk in SVG, and panel/ and dialogs/ are the HTML around it. The scripts in test/ drive the
-built site, for the two things that a page test can't check, which are sound and real time.
+The page is in site/src. rules/ has the rules, the desks, the trail, the solver and the inquest into
+what went wrong, with no vars or views, and rules/proofs/ has the lemmas of the last two. game.stet
+holds the game that's being played, and hints.stet, question.stet and warnings.stet search it.
+picture/ draws the desk in SVG, and panel/ and dialogs/ are the HTML around it. The scripts in test/
+drive the built site, for what a page test can't check, which is sound and real time.
 
 The page uses Stet's look, icons, dialog, tooltips and shortcuts. It leaves out these parts.
 
 - extra/undo can't list its steps, which the trail has to. It's the model in the history's test.
+- widgets/list_keys would take the arrow keys from the paper whenever an entry had been clicked.
+- widgets/dialog's sheet is modal, and the bubble and the desk have to work while the trail is open.
 - extra/gestures merges all fingers into one pan and zoom. Here one finger holds one sheet, and
   moves it by whole squares.
 - extra/sortable lets people reorder a list, and the pile's order must never change.
