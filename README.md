@@ -7,8 +7,9 @@ the lunch menu out of it.
 Drag a sheet, or pick one and use the arrow keys. The list beside the desk picks a sheet that's
 buried. There's undo, there are hints, and the **?** button lists the keys. The paper trail lists
 your moves, "What went wrong?" names the ones that lost par and the desk, and "Warn me" tells you
-when a desk is lost. Fifteen desks make up the working week, and 485 more follow as overtime. Best
-scores are kept in the browser, and the address names the desk, so it can be sent to a friend.
+when a desk is lost. "Hush" stops the stapler's chatter, and gives its bubble's room to the desk.
+Fifteen desks make up the working week, and 485 more follow as overtime. Best scores are kept in the
+browser, and the address names the desk, so it can be sent to a friend.
 
     stet run --watch                  # serves it at http://127.0.0.1:8080
     stet prove                        # proves the claims
@@ -20,7 +21,7 @@ On a touch screen of at least 360 by 640 pixels upright, or 667 by 375 sideways,
 the whole desk, the controls and the whole pile are in view together as the page opens. Those sizes
 are of the room that the browser gives the page. A smaller screen may have to be scrolled, and the
 bubble then stays in full view at the top. At those sizes and up, the bubble and the whole desk are
-also in view while the trail is open.
+also in view while the trail is open. All of this holds with Hush on too, whenever the bubble is out.
 
 It's written in Stet, whose pages are experimental. It has only been tried in Chromium.
 
@@ -98,6 +99,28 @@ speaks if it's sure that the desk can't be finished. A warning stands through an
 
 None of these costs stars or changes a best score. Within two seconds, the FILED or SPOILED stamp
 has moved off the paper, to the top edge of the desk. With reduced motion, it starts there.
+
+### Hush
+
+Two things must always hold.
+
+- Turning Hush on or off changes nothing in the game: not the position, the picked sheet, the trail
+  or a score.
+- A drag makes the same moves with Hush on as with it off.
+
+**"Hush"**, or B, starts off, and is kept in the browser. While it's on, greetings, small talk,
+"Chomp" remarks and excuses are neither shown nor read out. It doesn't affect sounds.
+
+- The bubble comes out for a hint, an answer, a warning and a filed desk, for just as long as they'd
+  be in it with Hush off. So a refused move puts a hint's words away, though not its arrow, and
+  leaves an answer or a warning as it is.
+- It also comes out for a spoiled report. Hush's ticket didn't list that, but the brief says that one
+  is always announced.
+- While the bubble is away, the desk grows up into its room, as far as the width allows. The controls
+  and the pile stay where they are as it comes and goes.
+- From when a sheet is grabbed until the finger or button lifts, the desk keeps its place and size,
+  even if a bite has ended the drag or Hush is switched. A bubble that has no room waits until then.
+  Its words are read out at once, and the SPOILED or FILED stamp doesn't wait either.
 
 ## What's proved, and what's only tested
 
