@@ -2,6 +2,7 @@
 import widgets/shortcuts { Command }
 import ./game
 import ./hints
+import ./hush
 import ./question
 import ./rules/grid { Direction }
 
@@ -15,6 +16,7 @@ pub type Action =
   | hint
   | question
   | next_desk
+  | hush
 
 pub const commands: List<Command<Action>> = [
   Command { id: :slide(:up), label: "Slide up", keys: "up" },
@@ -29,6 +31,7 @@ pub const commands: List<Command<Action>> = [
   Command { id: :hint, label: "Hint", keys: "h" },
   Command { id: :question, label: "What went wrong?", keys: "q" },
   Command { id: :next_desk, label: "Next desk, once this one is filed", keys: "n" },
+  Command { id: :hush, label: "Hush, on or off", keys: "b" },
 ]
 
 // People try these without being told, so the help leaves them out.
@@ -51,5 +54,6 @@ pub fn press(event: KeyEvent) {
     :hint => hints.ask()
     :question => question.ask()
     :next_desk => game.go_to_next_desk()
+    :hush => if not event.repeat { hush.set(not hush.is_on) }
   }
 }

@@ -1,5 +1,5 @@
 import test_tabs { BrowserTab, css, open_blank_tab, open_tab }
-import ./helpers { figures, press_all, said, sheet_at }
+import ./helpers { figures, picked, press_all, said, sheet_at }
 
 with test_tabs
 
@@ -10,8 +10,6 @@ fn press_at(tab: BrowserTab, x: F64, y: F64) {
   point(tab, x, y)
   tab.pointer_down()
 }
-
-fn picked(tab: BrowserTab) -> List<Text> { tab.texts(css(".layers [aria-pressed=true] .name")) }
 
 test "a drag makes a move for each square, and none once it's let go" {
   tab = open_tab("/")

@@ -19,6 +19,10 @@ pub fn sheet_at(tab: BrowserTab, name: Str) -> Text { drawn_at(tab, ".sheet", te
 // All that's in the stapler's speech bubble.
 pub fn said(tab: BrowserTab) -> Text { tab.texts(css(".speech p")).join("") }
 
+pub fn has_bubble(tab: BrowserTab) -> Bool { tab.is_visible(css(".speech")) }
+
+pub fn picked(tab: BrowserTab) -> List<Text> { tab.texts(css(".layers [aria-pressed=true] .name")) }
+
 pub fn figures(tab: BrowserTab) -> Text {
   (names, values) = (tab.texts(css(".figures dt")), tab.texts(css(".figures dd")))
   List.filled_by(names.size, i => "{names[i]} {values[i]}").join(", ")

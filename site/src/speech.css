@@ -38,6 +38,11 @@ button:not(.primary) { background: var(--card); box-shadow: 0 0 0 1px var(--edge
 p { display: inline; margin: 0; }
 strong { color: var(--edge); font-family: var(--font-heading); }
 
+/* A bubble that's put away keeps its place in the layout. A screen reader keeps its live regions, or
+   it might miss the next words to come. */
+.away { visibility: hidden; }
+.away .words { visibility: visible; }
+
 /* An answer, or a second button, has to fit in the same room. */
 .crowded { gap: 0.4rem; padding-block: 0.15rem; font-size: 0.9rem; line-height: 1.2; }
 

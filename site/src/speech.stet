@@ -1,6 +1,7 @@
 // The bubble above the desk, in which the stapler comments and announces how a game has ended.
 import ./game
 import ./hints
+import ./hush
 import ./picture/scale { center, picture_width, side_margin }
 import ./question
 import ./remarks
@@ -22,14 +23,23 @@ live news: Text? = if @is_answering {
   none
 }
 
-// A drag may go on being refused, and that mustn't hide the news.
-live comment: Text = if game.refusal is some(why) {
-  if @news is some(news) { "{remarks.excuse(why)} {news}" } else { remarks.excuse(why) }
-} else if hints.advice is some(advice) {
+// All that a hushed stapler says while the game is on. A refused move displaces a hint, but a drag
+// may go on being refused, and that mustn't hide the news.
+live message: Text? = if game.refusal is none and hints.advice is some(advice) {
   remarks.advise(game.level, game.desk, advice)
 } else {
-  @news else remarks.remark(game.level, game.play)
+  @news
 }
+
+live comment: Text = if hush.is_on {
+  @message else ""
+} else if game.refusal is some(why) {
+  if @message is some(message) { "{remarks.excuse(why)} {message}" } else { remarks.excuse(why) }
+} else {
+  @message else remarks.remark(game.level, game.play)
+}
+
+live has_words = not hush.is_on or game.outcome != :playing or @message is not none
 
 live offers_question = not @is_answering and match game.outcome {
   :spoiled => true
@@ -46,12 +56,13 @@ pub view Speech() {
 
   <div
     class="speech {game.outcome.name}"
+    class.away={not @has_words}
     class.crowded={@is_answering or @offers_question}
-    class.refused={game.refusal is not none}
+    class.refused={game.refusal is not none and not hush.is_on}
     class.warned={warnings.is_warning}
     style.--tail={@across}
   >
-    <div class="words">
+    <div class="words" class.sr-only={not @has_words}>
       <p role="alert">
         if game.outcome == :spoiled {
           <strong>"Report spoiled. "</strong>

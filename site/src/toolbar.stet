@@ -2,6 +2,7 @@
 import icons { Icon }
 import ./dialogs/help { Help }
 import ./dialogs/timesheet { Timesheet }
+import ./hush
 import ./sounds
 import ./warnings
 
@@ -11,6 +12,10 @@ pub view Toolbar() {
 
   <header>
     <h1>"The Bored Stapler"</h1>
+    <label data-tip="Put the speech bubble away until it's needed" data-tip-keys="B">
+      <input type="checkbox" role="switch" checked={hush.is_on} on.change={hush.set(checked)}/>
+      "Hush"
+    </label>
     <label data-tip="Say so as soon as the desk can't be finished">
       <input
         type="checkbox"

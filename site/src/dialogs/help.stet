@@ -58,6 +58,10 @@ pub view Help(on.close) {
           <b>"Warn me"</b>
           " has the stapler check after every move, and say when it's sure that the desk can't be finished. None of these three costs stars."
         </li>
+        <li>
+          <b>"Hush"</b>
+          " stops the stapler's chatter, and gives the bubble's room to the desk. The bubble still comes out for a hint, an answer or a warning, and when a desk is filed or spoiled. Sounds aren't affected."
+        </li>
       </ul>
       <shortcuts.Sheet commands={commands}/>
     </div>

@@ -37,3 +37,10 @@ test "the help explains the trail, the question and the warning, and gives the q
 
   expect tab.has_text(css("dialog dl"), "What went wrong?")
 }
+
+test "the help explains Hush, and gives its key" {
+  tab = open_tab("/")
+  tab.click("How to play")
+  expect tab.texts(css("dialog li b")).has("Hush")
+  expect tab.has_text(css("dialog dl"), "Hush, on or off")
+}
