@@ -7,6 +7,7 @@
     clamp(var(--least), (100dvh - var(--taken)) * var(--aspect), 60rem),
     (100dvh - 6.6rem) * var(--aspect)
   );
+  --tallest-bubble-room: 5.7rem;
   --stage-width: max(var(--desk-width), 20rem);
   --panel-width: 20rem;
   max-width: calc(var(--stage-width) + var(--panel-width) + 4.5rem);
@@ -15,10 +16,21 @@
   outline: none;
 }
 
+.hushed { --stage-width: max(var(--desk-width) + var(--tallest-bubble-room) * var(--aspect), 20rem); }
+
 main { display: flex; justify-content: center; align-items: start; gap: 1rem 2rem; }
 
 .stage { position: sticky; top: 0; flex: 1; min-width: 0; container-type: inline-size; }
-.stage > :global(.board) { max-width: var(--desk-width); margin-inline: auto; }
+.stage > :global(*) { --bubble-room: 4.9rem; }
+
+@container (max-width: 32rem) {
+  .stage > :global(*) { --bubble-room: var(--tallest-bubble-room); }
+}
+
+/* The desk grows up out of its place, into the room of a bubble that's away, and moves nothing else. */
+.desk-place { display: flex; align-items: end; justify-content: center; height: calc(min(100cqw, var(--desk-width)) / var(--aspect)); }
+.desk-place > :global(.board) { max-width: var(--desk-width); }
+.grown > :global(.board) { max-width: calc(var(--desk-width) + var(--bubble-room) * var(--aspect)); }
 
 aside {
   display: grid;

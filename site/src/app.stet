@@ -11,6 +11,7 @@ import ./panel/score { Reports, Score }
 import ./picture/board { Board }
 import ./picture/scale { picture_height, picture_width }
 import ./speech { Speech }
+import ./stage
 import ./toolbar { Toolbar }
 import ./words { day_of }
 
@@ -19,23 +20,31 @@ const config = site.Config { base: "./" }
 view Page() {
   live aspect = F64(picture_width(game.desk.surface)) / F64(picture_height(game.desk.surface))
 
-  <div class="office" style.--aspect={@aspect} on.keydown={commands.press(event)}>
+  <div
+    class="office"
+    class.hushed={stage.layout.is_hushed}
+    style.--aspect={@aspect}
+    on.keydown={commands.press(event)}
+  >
     <title>"{game.level.title} · The Bored Stapler"</title>
     <Toolbar/>
     <main>
       <div class="stage">
-        <Speech/>
-        <Board
-          key={game.number}
-          play={game.play}
-          held={game.held}
-          hint={hints.arrow}
-          is_biting={game.has_just_bitten}
-          on.pointerdown={dragging.grab(event)}
-          on.pointermove={dragging.pull(event)}
-          on.pointerup={dragging.release(event)}
-          on.pointercancel={dragging.let_go(event)}
-        />
+        <Speech has_room={not stage.layout.is_desk_grown}/>
+        <div class="desk-place" class.grown={stage.layout.is_desk_grown}>
+          <Board
+            key={game.number}
+            play={game.play}
+            held={game.held}
+            hint={hints.arrow}
+            is_biting={game.has_just_bitten}
+            on.pointerdown={dragging.grab(event)}
+            on.pointermove={dragging.pull(event)}
+            on.pointerup={dragging.release(event)}
+            on.pointercancel={dragging.let_go(event)}
+            on.lostpointercapture={if event.target_is_self { dragging.let_go(event) }}
+          />
+        </div>
       </div>
       <aside aria-label="This desk" class.trailing={paper_trail.is_open}>
         <hgroup>

@@ -4,6 +4,7 @@ import ./game
 import ./picture/pull { Point, point_under, pulls }
 import ./rules/grid { Direction }
 import ./rules/pile { bundle_covers }
+import ./stage
 
 // `anchor` is where the point that was grabbed now lies. `version` is the game's, as the drag last
 // left it, so that the drag can tell if a key or a button has changed the game since.
@@ -16,6 +17,7 @@ pub fn grab(event: PointerEvent) {
   if event.button != 0 { return }
   anchor = point_under(event, game.desk.surface)
   top = game.desk.layers_at(anchor.square()).last() else return
+  stage.pin_under(event.id)  // This comes first, since picking a sheet dismisses a hint.
 
   // A sheet that was picked from the list can be dragged out from under the others.
   is_on_held = bundle_covers(game.desk.sheets, game.desk.sheets[game.held].bundle, anchor.square())
@@ -66,6 +68,7 @@ pub fn release(event: PointerEvent) {
 
 pub fn let_go(event: PointerEvent) {
   if @grip?.pointer == event.id { @grip = none }
+  stage.unpin(event.id)
 }
 
 fn grip_of(event: PointerEvent) -> Grip? {

@@ -37,6 +37,15 @@ pub fn open_wide(desk: Int) -> BrowserTab {
   tab
 }
 
+pub fn open_touch_screen(width: Int, height: Int, desk: Int) -> BrowserTab {
+  tab = open_blank_tab()
+  tab.add_touch_screen()
+  tab.set_reduced_motion(true)
+  tab.resize(width, height)
+  tab.visit("/?desk={desk}")
+  tab
+}
+
 pub fn trail(tab: BrowserTab) -> List<Text> { tab.texts(css(".trail li")) }
 
 // Clicks a move in the trail, by its number. "Start" is 0.

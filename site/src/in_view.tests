@@ -1,7 +1,7 @@
 // That a player with a touch screen can see what the stapler says, and the game that it's about.
 import random
-import test_tabs { BoundingBox, BrowserTab, becomes_true, css, open_blank_tab, wait }
-import ./helpers { figures, offers, press_all, said, sheet_at }
+import test_tabs { BoundingBox, BrowserTab, becomes_true, css, wait }
+import ./helpers { figures, has_bubble, offers, open_touch_screen, press_all, said, sheet_at }
 import ./rules/catalog { level_numbered }
 import ./rules/solver { Search }
 import ./rules/grid { Direction }
@@ -19,12 +19,7 @@ const finger = 44.0
 data Phone { tab: BrowserTab, width: Int, height: Int }
 
 fn Phone.new(screen: (Int, Int), desk: Int) -> Phone {
-  tab = open_blank_tab()
-  tab.add_touch_screen()
-  tab.set_reduced_motion(true)
-  tab.resize(screen.0, screen.1)
-  tab.visit("/?desk={desk}")
-  Phone { tab, width: screen.0, height: screen.1 }
+  Phone { tab: open_touch_screen(screen.0, screen.1, desk), width: screen.0, height: screen.1 }
 }
 
 fn Phone.resize(edit self, width: Int, height: Int) {
@@ -246,4 +241,68 @@ test "the whole game stays in view through drawn taps, and then all the way to a
   }
 
   expect said(phone.tab).starts_with("All filed.")
+}
+
+fn Phone.square_width(self) -> F64 {
+  columns = @tab.bounding_boxes(css(".board .grid")).filter(line => line.height > line.width)
+  columns[1].x - columns[0].x
+}
+
+test "Hush makes the fullest desk's squares wide enough for a finger, with all still in view" {
+  var phone = Phone(tightest[0], 15)
+  tab = copy phone.tab
+  tab.tap("Hush")
+  for _ in 0..2 {
+    expect not has_bubble(tab) and phone.square_width() >= 42.0
+    phone.expect_whole_game()
+    tab.reload()
+  }
+
+  tab.tap("Hush")
+  expect has_bubble(tab) and said(tab) == "The last desk of the week. I'd say I'll miss you."
+  phone.resize(667, 375)
+  unhushed = phone.square_width()
+  tab.tap("Hush")
+  expect not has_bubble(tab) and phone.square_width() >= unhushed
+  phone.expect_whole_game()
+}
+
+test "no button moves as a hushed bubble comes and goes, for a hint and a finish" {
+  phone = Phone(each(tightest), 1)
+  tab = phone.tab
+  tab.tap("Hush")
+  places = css(".controls button, .layers button")
+  before = tab.bounding_boxes(places)
+  for (target, words) in [
+    ("Hint", "Slide Budget 1 right"), ("Slide right", ""), ("Slide right", ""),
+    ("Slide down", "All filed."),
+  ] {
+    tab.tap(target)
+    expect said(tab).starts_with(words) and has_bubble(tab) == not words.is_empty()
+    phone.expect_whole_game()
+    expect tab.bounding_boxes(places) == before
+  }
+
+  expect tab.count(css(".speech .earned")) == 3
+  tab.tap("Next desk")
+  expect tab.address() == "/?desk=2" and not has_bubble(tab)
+}
+
+test "a warning waits for a hushed drag to end, and is then in view with the whole desk" {
+  set_time_limit(120s)
+  phone = Phone(tightest[0], 15)
+  tab = phone.tab
+  for label in ["Hush", "Warn me"] { tab.tap(label) }
+  desk = tab.bounding_box(css(".board"))
+  tab.finger_down(css(".board"), 450, 50)
+  for x in [350.0, 250.0] {
+    tab.finger_move(css(".board"), x, 50)
+    wait(1s)
+    expect tab.bounding_box(css(".board")) == desk and not has_bubble(tab)
+  }
+
+  tab.finger_up()
+  expect figures(tab).starts_with("Moves 2,") and sheet_at(tab, "Lunch menu") == "0,0"
+  expect has_bubble(tab) and said(tab) == "The desk can't be finished now. You did ask me to say."
+  phone.expect_whole_game()
 }

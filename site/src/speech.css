@@ -6,7 +6,7 @@
   display: flex;
   align-items: center;
   gap: 0.5rem 0.75rem;
-  min-height: 4.1rem;
+  min-height: calc(var(--bubble-room) - 0.8rem);
   margin-bottom: 0.8rem;
   padding: 0.4rem 1rem;
   border: 2px solid var(--edge);
@@ -53,7 +53,7 @@ strong { color: var(--edge); font-family: var(--font-heading); }
 }
 
 @container (max-width: 32rem) {
-  .speech { gap: 0.4rem; min-height: 4.9rem; padding: 0.15rem 0.6rem; font-size: 0.95rem; }
+  .speech { gap: 0.4rem; padding: 0.15rem 0.6rem; font-size: 0.95rem; }
   .spoiled, .finished { font-size: 0.85rem; line-height: 1.25; }
   .ending { flex-direction: column; gap: 0.2rem; }
   button { padding-inline: 0.5rem; font-size: inherit; }

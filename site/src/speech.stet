@@ -39,7 +39,7 @@ live comment: Text = if hush.is_on {
   @message else remarks.remark(game.level, game.play)
 }
 
-live has_words = not hush.is_on or game.outcome != :playing or @message is not none
+pub live has_words = not hush.is_on or game.outcome != :playing or @message is not none
 
 live offers_question = not @is_answering and match game.outcome {
   :spoiled => true
@@ -50,19 +50,20 @@ live offers_question = not @is_answering and match game.outcome {
 live offers_way_back =
   @is_answering and question.verdict is some(verdict) and verdict.way_back != :needless
 
-pub view Speech() {
+pub view Speech(has_room: Bool) {
+  live is_away = not (@has_words and has_room)
   live surface = game.desk.surface
   live across = F64(center(@surface.jaws).0 + side_margin) / F64(picture_width(@surface))
 
   <div
     class="speech {game.outcome.name}"
-    class.away={not @has_words}
+    class.away={@is_away}
     class.crowded={@is_answering or @offers_question}
     class.refused={game.refusal is not none and not hush.is_on}
     class.warned={warnings.is_warning}
     style.--tail={@across}
   >
-    <div class="words" class.sr-only={not @has_words}>
+    <div class="words" class.sr-only={@is_away}>
       <p role="alert">
         if game.outcome == :spoiled {
           <strong>"Report spoiled. "</strong>

@@ -1,0 +1,29 @@
+// How the bubble and the desk share their room.
+import ./game
+import ./hush
+import ./speech
+
+// A hushed stage is as wide as the grown desk even while the bubble is out, so the panel stays put.
+pub data Layout { is_hushed: Bool, is_desk_grown: Bool }
+
+// A drag is measured against the desk, which would make moves of its own by shifting. So the layout
+// that a pointer came down on is kept until it lifts.
+data Pin { pointer: Int, layout: Layout }
+
+var pin: Pin? = none
+
+pub live layout = @pin?.layout
+  else Layout { is_hushed: hush.is_on, is_desk_grown: not speech.has_words }
+
+pub fn pin_under(pointer: Int) { @pin = Pin { pointer, layout: @layout } }
+
+pub fn unpin(pointer: Int) {
+  if @pin?.pointer == pointer { @pin = none }
+}
+
+// Each desk has its own picture, which won't hear the release of a pointer that was on the last.
+task unpin_new_desk {
+  restart on game.number
+
+  @pin = none
+}
