@@ -46,6 +46,17 @@ fn expect_fit(tab: BrowserTab) {
 
 test "the fullest desk fits every screen" { expect_fit(open_on_either_device("/?desk=15")) }
 
+test "the toolbar has room for both switches, and a hushed desk fits every screen" {
+  tab = open_on_either_device("/?desk=15")
+  tab.click("Hush")
+  for (width, height) in screens {
+    tab.resize(width, height)
+    expect sticking_out(tab, ".office > header", "h1, label, button") == []
+    expect tab.bounding_box(css(".office > header")).height <= finger
+    expect not tab.overflows_horizontally(css("html, h1, label"))
+  }
+}
+
 test "a spoiled desk and a finished one fit every screen" {
   set_time_limit(120s)
   tab = open_on_either_device("/?desk=1")
@@ -101,6 +112,7 @@ test "a phone that's held sideways can be scrolled past the desk to the controls
 test "the whole desk can be seen at once, and leaves a finger room to scroll" {
   set_time_limit(120s)
   tab = open_on_either_device("/?desk={each(1, 7, 15)}")
+  if each(false, true) { tab.click("Hush") }
   for width in [320, 390, 568, 667, 736, 740, 932, 1400] {
     for height in [280, 375, 480, 640, 900] {
       if max(width, height) < 480 { continue }  // No phone is that small both ways.

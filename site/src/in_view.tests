@@ -62,11 +62,13 @@ test "a hint's bad news is seen along with the desk, the controls and all seven 
   phone.expect_whole_game()
 }
 
-// The bubble, the desk and the open trail are all on the screen, with none over another.
+// The bubble, unless it's hushed, the desk and the open trail are all on the screen, with none over
+// another.
 fn Phone.expect_trail(self) {
   @expect_bubble()
   boxes = @tab.bounding_boxes(css(".speech, .board, .trail"))
-  expect boxes.size == 3 and boxes.filter(box => not @shows(box)) == []
+  expect boxes.size == (if @tab.is_checked("Hush") { 2 } else { 3 })
+  expect boxes.filter(box => not @shows(box)) == []
   for i, box in boxes { expect boxes[..i].filter(other => other.overlaps(box)) == [] }
   expect @tab.bounding_box(css(".trail ol")).height >= 4.0 * finger
   expect @tab.bounding_boxes(css("main button")).filter(it => min(it.width, it.height) < finger)
@@ -274,7 +276,9 @@ test "no button moves as a hushed bubble comes and goes, for a hint and a finish
   places = css(".controls button, .layers button")
   before = tab.bounding_boxes(places)
   for (target, words) in [
-    ("Hint", "Slide Budget 1 right"), ("Slide right", ""), ("Slide right", ""),
+    ("Hint", "Slide Budget 1 right"),
+    ("Slide right", ""),
+    ("Slide right", ""),
     ("Slide down", "All filed."),
   ] {
     tab.tap(target)
@@ -305,4 +309,70 @@ test "a warning waits for a hushed drag to end, and is then in view with the who
   expect figures(tab).starts_with("Moves 2,") and sheet_at(tab, "Lunch menu") == "0,0"
   expect has_bubble(tab) and said(tab) == "The desk can't be finished now. You did ask me to say."
   phone.expect_whole_game()
+}
+
+// The boxes of the desk, and of what `buttons` finds, on each screen.
+fn Phone.places_on(
+  edit self,
+  screens: [(Int, Int)],
+  buttons: Str,
+) -> List<(BoundingBox, List<BoundingBox>)> {
+  screens.map(((width, height)) => {
+    @resize(width, height)
+    if large_enough().has((width, height)) { @expect_whole_game() }
+    (@tab.bounding_box(css(".board")), @tab.bounding_boxes(css(buttons)))
+  })
+}
+
+test "on every screen, a hushed game is as much in view, and no button moves for the bubble" {
+  set_time_limit(300s)
+  standing = each(Standing.advised, :spoiled, :over_par, :answered)
+  var phone = Phone.at(standing)
+
+  // An ended game only loses its bubble by changing, which may rewrap the reports above the pile.
+  (key, buttons) = if standing == :advised {
+    ("s", ".controls button, .layers button")
+  } else {
+    ("z", ".controls button")
+  }
+
+  screens = large_enough() + too_small
+  phone.tab.press("b")
+  expect has_bubble(phone.tab)
+  out = phone.places_on(screens, buttons)
+  phone.tab.press(key)
+  expect not has_bubble(phone.tab)
+  for i, (desk, boxes) in phone.places_on(screens, buttons) {
+    expect (screens[i], boxes) == (screens[i], out[i].1) and desk.width >= out[i].0.width
+  }
+}
+
+test "on every screen, a hushed desk takes the bubble's room, or else all the width there is" {
+  set_time_limit(300s)
+  var phone = Phone(tightest[0], each(7, 15))
+  tab = copy phone.tab
+  for (width, height) in large_enough() + too_small {
+    phone.resize(width, height)
+    (bubble, usual) = (tab.bounding_box(css(".speech")), tab.bounding_box(css(".board")))
+    tab.press("b")
+    desk = tab.bounding_box(css(".board"))
+    spare = F64(width) - desk.width
+    panel = tab.bounding_box(css("aside"))
+    beside = if panel.x > desk.x + desk.width { panel.width } else { 0.0 }
+
+    // The margins and the gap come to 72 pixels beside the panel, and 16 over it.
+    is_full_width = spare - beside <= (if beside > 0.0 { 72.0 } else { 16.0 })
+    expect desk.width >= usual.width and (is_full_width or (desk.y - bubble.y).abs() < 1.0)
+    tab.press("b")
+  }
+}
+
+test "the open trail leaves a hushed desk in view" {
+  set_time_limit(300s)
+  var phone = Phone(tightest[0], 15)
+  for label in ["Hush", "Trail"] { phone.tab.tap(label) }
+  for (width, height) in large_enough() {
+    phone.resize(width, height)
+    phone.expect_trail()
+  }
 }
