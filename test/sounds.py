@@ -45,6 +45,8 @@ AudioContext = class extends AudioContext {
 }
 """
 
+HUSHED = "localStorage.hush = true"
+
 SWISH, BUMP, CHOMP, GROAN, BELL = [330], [110], [2600, 190, 1900], [233, 196], [784, 1175]
 
 # Drags on desk 1, which make each kind of sound between them.
@@ -145,6 +147,7 @@ with browser() as chromium:
     for name in DRAGS:
         a_sound_that_is_not_allowed_is_dropped(chromium, name)
         a_sound_that_is_allowed_is_heard(chromium, name, is_touched=True)
+        a_sound_that_is_allowed_is_heard(chromium, name, is_touched=True, script=HUSHED)
     a_sound_that_is_allowed_is_heard(chromium, "files", is_touched=True, script=SLOW_START % 30)
     a_sound_that_would_start_late_is_dropped(chromium)
     a_sound_that_is_cut_off_stays_cut_off(chromium)

@@ -37,8 +37,8 @@ pub fn open_wide(desk: Int) -> BrowserTab {
   tab
 }
 
-pub fn open_touch_screen(width: Int, height: Int, desk: Int) -> BrowserTab {
-  tab = open_blank_tab()
+pub fn open_touch_screen(width: Int, height: Int, desk: Int, browser: Str = "tab") -> BrowserTab {
+  tab = open_blank_tab(browser: browser)
   tab.add_touch_screen()
   tab.set_reduced_motion(true)
   tab.resize(width, height)
