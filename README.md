@@ -186,8 +186,13 @@ shows what they return.
   touch screens with six positions, and on the two smallest with every greeting and through six
   drawn games. The open trail is tried on the 106 too. On seven small screens, the bubble stays in
   view however the page is scrolled.
+- All of Hush. Four drawn games, of keys and drags, are played on a hushed phone and an unhushed one.
+  After each step they have the same position, picked sheet, trail and score, and say the same but
+  for the chatter. On the 106 screens, a hushed game is in view with its bubble out or away. On those
+  and five smaller ones, the desk takes the bubble's room, and the bubble moves no button. What's
+  read out is judged by the page's live regions, and no screen reader was tried.
 - Which sounds play, and that none is kept for a later move. test/sounds.py listens to the built page
-  in Chromium, before and after its first touch, and with audio that's slow or interrupted.
+  in Chromium, before and after its first touch, hushed, and with audio that's slow or interrupted.
 
 No test judges how the sounds sound, or watches the animations.
 
@@ -196,8 +201,9 @@ No test judges how the sounds sound, or watches the animations.
 The page is in site/src. rules/ has the rules, the desks, the trail, the solver and the inquest into
 what went wrong, with no vars or views, and rules/proofs/ has the lemmas of the last two. game.stet
 holds the game that's being played, and hints.stet, question.stet and warnings.stet search it.
-picture/ draws the desk in SVG, and panel/ and dialogs/ are the HTML around it. The scripts in test/
-drive the built site, for what a page test can't check, which is sound and real time.
+speech.stet decides what the stapler says, and stage.stet whether the bubble or the desk has the room
+for it. picture/ draws the desk in SVG, and panel/ and dialogs/ are the HTML around it. The scripts
+in test/ drive the built site, for what a page test can't check, which is sound and real time.
 
 The page uses Stet's look, icons, dialog, tooltips and shortcuts. It leaves out these parts.
 
