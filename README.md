@@ -124,51 +124,70 @@ Two things must always hold.
 
 ## What's proved, and what's only tested
 
-**Proved,** for every desk, and every call that ends without a panic, such as an overflow:
+**Proved,** for every desk, unless the code panics, as it would on an overflow. The files named here
+are in site/src/rules.
 
-- Rules 1 to 5 (`Desk.after` and `Desk.outcome` in site/src/rules/desk.stet). Only a bite ends a
-  game, and it only spoils one if two different sets are in the jaws.
-- Rule 6: a thing moves just if the bundle, or another thing that moves, comes onto its square.
-- Rule 7, both ways: while the game is on, a move is refused just if one of those would happen, and
-  the reason that's given is a true one. No two things ever share a square.
-- A desk starts with just the surface, loose sheets, mugs and erasers that it was given. Laying it
-  out is refused just if they don't fit.
-- The layers at a square are exactly the sheets that cover it, in the pile's order. A bite that
-  catches paper adds one staple, in the jaws and on the top sheet there, and no move alters the
-  earlier ones. The staple is of the joining kind just if another sheet is in the jaws too, so a
-  sheet that's left loose never gets one. How each kind is drawn is only tested.
-- If the solver finds a route, a player can make it, it finishes the desk, and no route is shorter.
-  If it calls a desk hopeless, no route finishes it (`Search.advance` in site/src/rules/solver.stet).
-  That covers hints from any position. It isn't proved that the solver gets to an answer.
-- Each entry of a trail is exactly what its move made of the entry before, staples and all. A move
-  alters none before it, and choosing an entry makes it the present one and alters none (`Trail` in
-  site/src/rules/trail.stet). Where Undo and Redo lead, and when moves drop off, is only tested.
-- If a move is blamed for par or the desk, that could be had from every position in the trail before
-  the move, and from none since, up to the present. If it's said to be kept, it can be had now, and
-  if it's said to be lost by a move that can't be told, it can't (`Inquest.advance` in
-  site/src/rules/inquest.stet). That it gets to an answer, and isn't in doubt without cause, is only
-  tested.
-- "Go back" is offered unless par is found to be kept. If it leads to an entry, the desk can be
-  finished from there, and the entry is just before the move that lost the desk, if one is named, or
-  else par, if the desk isn't lost. If it restarts, it relies on each desk having a finish, below.
-- An overtime desk's par is the fewest moves that finish it.
+The desk (desk.stet, clutter.stet and play.stet):
+
+- A desk starts with just the sheets, mugs and erasers that it was given, and with no sheet stapled.
+  A layout is refused exactly when they don't fit.
+- Rules 1 to 5 hold. Only a bite ends a game, and it only spoils one if two different sets are in
+  the jaws.
+- Rule 6 holds: a mug or an eraser moves exactly when paper or another of them comes onto its square.
+  No two ever share a square.
+- Rule 7 holds: while the game is on, the desk refuses those moves and no others, and gives a true
+  reason.
+- The sheets that are found at a square are exactly those that cover it, in the pile's order.
+- A bite that catches paper adds one staple, in the jaws and on the top sheet there. It's straight if
+  several sheets are in the jaws, and crumpled if there's one. No move alters an earlier staple.
+
+The trail (trail.stet and history.stet):
+
+- Each entry is exactly what its move made of the entry before, staples and all.
+- A new move alters no earlier entry. Choosing an entry goes to it, and alters none.
+
+Hints, warnings and "What went wrong?" (solver.stet and inquest.stet):
+
+- A finish that the solver finds, from any position, can be played, and none is shorter. If it says
+  that a desk can't be finished, it can't.
+- If a move is blamed for losing par or the desk, that was within reach at every earlier entry of the
+  trail, and has been out of reach ever since.
+- Whatever is said to be kept is still within reach. Whatever is said to be lost isn't, even when no
+  move is named.
+- There's a "Go back" unless the answer is that nothing went wrong. It leads to a position that can
+  be finished, or else restarts the desk.
+- If a move is blamed for the desk, "Go back" leads to just before it. The same goes for a move
+  that's blamed for par, if the answer also says that the desk isn't lost. Which position it chooses
+  in any other case is only tested.
+
+Scores (overtime.stet, level.stet, catalog.stet and record.stet):
+
+- The par that's worked out for an overtime desk is the fewest moves that finish it.
 - A finish in par earns three stars, one bite more earns two, and any longer one earns one.
-- A desk has no stars just if it has no best score, and otherwise has what that score earns against
-  the desk's par in site/src/rules/published_desks.txt (`stars_on` in site/src/rules/catalog.stet).
-  That the par is read rightly, and is the solver's, is only tested, on all 500 desks.
-- Noting a finish keeps the better score for that desk, and changes no other desk's.
+- In the Desks list, a desk has the stars that its best score earns against its par in
+  published_desks.txt, and none if it has no score.
+- A finish keeps the better score for that desk, and changes no other desk's.
 
-The proofs stop at site/src/rules. None says that the page passes the rules the right values, or
-shows what they return.
+**Where the proofs stop.** These three things are only tested.
 
-**Only tested:**
+- That a search gets to an answer. A stapler that always gave up, or always said that it can't tell,
+  would meet every claim above.
+- The undo history, which each move passes through on its way to the desk. A move that it accepts is
+  proved to give the right position. It isn't proved to accept every move that the desk would, or to
+  pass on the desk's reason for a refusal. Nor is it proved where Undo and Redo lead, or when old
+  moves drop off.
+- The page. No proof says that it gives the rules the right values, or that it draws, says and saves
+  what they return.
+
+**Only tested,** and how:
 
 - That the week's fifteen pars, which are written by hand, are the solver's. All 500 pars are also
   checked by a plain search that shares only the rules with it.
-- That the solver finishes each overtime desk. That's also checked whenever one is opened, and the
-  page panics if it doesn't.
+- That each desk has a finish, which "Go back" relies on when it restarts one. For an overtime desk,
+  that's also checked whenever it's opened, and the page panics if none is found.
 - That each number names the desk that it always has. All 500 layouts and pars are compared with
   site/src/rules/published_desks.txt.
+- That the Desks list gives stars by the same par that each desk is played to, on all 500.
 - All that the page shows and does. The announcement of a spoiled report, the drawing, the panel and
   the trail are compared with a model after every move, undo, redo, restart, choice of an entry and
   reload of fourteen drawn games. Dragging, hints, answers, warnings, the stamp, saving, the
