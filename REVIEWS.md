@@ -49,3 +49,64 @@ tried.
 - Odd desk numbers in the address, a site in a subfolder, Back during a search, keys behind a dialog,
   undoing a restart, a worse finish after a better one, and two tabs. Storage that's blocked, full
   or cut short doesn't stop the game.
+
+## 2027-01-09, of 8ec1c39
+
+A second look, at what the first doesn't list. One new bug, in the colors, and more ways to reach the
+first review's. No wrong rule, lost score or panic was found.
+
+### Bug: in a high-contrast theme, the present move and the open desk can't be read
+
+- **Input.** Turn on forced colors, as a Windows contrast theme does. Here they were emulated. In a
+  window of 1366 by 768, open desk 2 and press Left and Right. Look at the trail, and then open Desks.
+- **Right answer.** "2. Lunch menu right" and "2. Out to lunch" are as legible as their neighbors.
+  They say where the player is, and such a theme is used by people who need the contrast.
+- **What it did.** The trail's present entry is white on cream in the light theme, and black on dark
+  brown in the dark one. Those are contrasts of 1.1 and 1.5 to 1. In the light theme, the open desk's
+  name is black on navy, at 1.6 to 1. The other entries and desks are clear.
+
+### The first review's bug also happens with a mouse, and on a spoiled desk
+
+- **Input.** In a window of 815 by 631, with a mouse, open desk 12 and press Down and Up. Scroll to
+  the bottom. Drag from column 6, row 1 one square to the left, and keep the button down.
+- **Right answer.** The desk stays put until the button lifts, as README.md says.
+- **What it did.** The report was spoiled, and the desk jumped 28 pixels down, with Hush on or off.
+  It jumped 9 at 1025 by 600, and didn't at 1366 by 600. Other drags that spoil desk 12 made it jump
+  28 on a hushed touch screen of 320 by 568. No move was changed.
+
+### For the owner to decide
+
+None of these is counted as a bug.
+
+- **Scrolling or turning the screen while a sheet is held makes a move.** At 1366 by 600, on desk 15,
+  hold the mouse on column 4, row 3, turn the wheel one notch down, and stir the mouse by a pixel.
+  Minutes 1 slides down. Turning a phone under a finger slid a sheet too. Undo takes it back.
+- **A hint and then a refused move hide a warning.** On desk 2, hushed, with "Warn me" on, press
+  Left, Right, H and Up. The bubble goes, with its "What went wrong?", until the next pick or move.
+  With Hush off, only the excuse is said. Without the H, the warning stays in both.
+- **Only the first of several refused moves makes a sound.** On desk 1, press Up and then Left. With
+  Hush on, the second gets no response at all.
+- **The Hush switch moves out from under the mouse.** In a window of 1366 by 650, it goes 51 pixels
+  to the right when it's turned on, so a second click in the same place doesn't turn it off.
+- **Large type on a narrow phone lets the bubble push the desk about.** With the browser's font at 24
+  pixels, at 320 by 568, press Left, Right, Q and Up on desk 2. The last moves the desk by 20 pixels.
+  It never moved at the usual 16, or on a screen at least 360 wide.
+- **The Desks list doesn't scroll to the open desk.** At 360 by 640, desk 349 is on the right page
+  and marked, but over 1,100 pixels below the screen.
+- **Desk 2's greeting outlasts its truth.** After Down and Down, the stapler still says "The lunch
+  menu is in my jaws", though it isn't, and the next move bites.
+
+### What was tried
+
+All of it was on the built site, in Chromium. No real screen reader, speaker or touch screen was used.
+
+- 3,845 random drags in 466 games, by mouse and by finger, in windows from 320 to 1,500 pixels wide,
+  scrolled and not. The desk only moved under a drag as described above.
+- Hints, excuses, warnings and answers on 20 screens, with fonts of 16, 20 and 24 pixels. Dark mode,
+  both forced-color themes, and the help in a window of 320 by 256.
+- The keyboard: the order of Tab, keys after the focused button is disabled or removed, keys on a
+  switch, held keys, capitals and modifiers. On a Russian layout Ctrl+Z undoes, but a plain Z doesn't.
+- Which tones each move schedules, and what the accessibility tree holds while hushed.
+- Undo and Redo through exactly 1,000 steps, with two restarts among them.
+- A page that comes back from the back-forward cache after another tab has saved a score, which keeps
+  both scores. Saved scores of the wrong shape are set aside, and not destroyed.
