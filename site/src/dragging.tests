@@ -1,5 +1,7 @@
 import test_tabs { BrowserTab, css, open_blank_tab, open_tab }
-import ./helpers { figures, picked, press_all, said, sheet_at }
+import ./helpers {
+  Hand, figures, middle_of, open_touch_screen, open_wide, picked, press_all, said, sheet_at, trail,
+}
 
 with test_tabs
 
@@ -161,4 +163,29 @@ test "however a drag ends, the pointer changes nothing more until it's pressed a
   press_at(tab, 0.5, 0.5)
   point(tab, 1.5, 0.5)
   expect sheet_at(tab, "Budget 1") == "1,0" and figures(tab).starts_with("Moves {squares + 1},")
+}
+
+test "turning the wheel with a sheet held makes no move, and the next drag does" {
+  (tab, hand) = (open_wide(15), Hand.mouse)
+  tab.resize(1366, 600)
+  (x, y) = middle_of(tab, 4, 3)
+  hand.press(tab, (x, y))
+  tab.scroll_by(css(".board"), 0.0, 100.0)
+  hand.move(tab, (x + 1.0, y))
+  hand.lift(tab)
+  expect figures(tab).starts_with("Moves 0,") and trail(tab) == ["Start"]
+
+  hand.press(tab, middle_of(tab, 4, 3))
+  hand.move(tab, middle_of(tab, 4, 4))
+  expect figures(tab).starts_with("Moves 1,") and sheet_at(tab, "Minutes 1") == "2,3"
+}
+
+test "turning a phone with a sheet held makes no move" {
+  (tab, hand) = (open_touch_screen(375, 667, 15), Hand.finger)
+  (x, y) = middle_of(tab, 4, 3)
+  hand.press(tab, (x, y))
+  tab.resize(667, 375)
+  hand.move(tab, (x + 1.0, y))
+  hand.lift(tab)
+  expect figures(tab).starts_with("Moves 0,")
 }
