@@ -69,8 +69,7 @@ class Browser:
         phone.call("Page.enable")
         phone.call("Page.addScriptToEvaluateOnNewDocument", source=script)
         phone.call("Emulation.setTouchEmulationEnabled", enabled=True)
-        size = {"width": 390, "height": 844, "deviceScaleFactor": 1, "mobile": True}
-        phone.call("Emulation.setDeviceMetricsOverride", **size)
+        phone.resize(390, 844)
         phone.call("Page.navigate", url=f"{self.origin}/?desk={desk}")
         phone.wait_for("!!document.querySelector('.board')")
         yield phone
@@ -99,6 +98,20 @@ class Phone:
         element = f"document.querySelector({json.dumps(selector)})"
         self.wait_for(f"!!{element}")
         return self.value(f"{element}.getBoundingClientRect().toJSON()")
+
+    def resize(self, width, height, **more):
+        size = {"width": width, "height": height, "deviceScaleFactor": 1, "mobile": True}
+        self.call("Emulation.setDeviceMetricsOverride", **{**size, **more})
+        self.settle()
+
+    def settle(self):
+        self.value("new Promise(done => requestAnimationFrame(() => requestAnimationFrame(done)))")
+
+    def middle_of(self, column, row):
+        """Where a square is in the window. Columns and rows count from 1."""
+        point = f"new DOMPoint({column * 100 - 50}, {row * 100 - 50})"
+        place = self.value(f"{point}.matrixTransform(document.querySelector('.board').getScreenCTM()).toJSON()")
+        return place["x"], place["y"]
 
     def touch(self, kind, *points):
         touches = [{"x": x, "y": y} for x, y in points]

@@ -1,4 +1,4 @@
-import test_tabs { BrowserTab, css, open_blank_tab, open_tab }
+import test_tabs { BrowserTab, css, open_blank_tab, open_tab, wait }
 import ./helpers {
   Hand, figures, middle_of, open_touch_screen, open_wide, picked, press_all, said, sheet_at, trail,
 }
@@ -188,4 +188,65 @@ test "turning a phone with a sheet held makes no move" {
   hand.move(tab, (x + 1.0, y))
   hand.lift(tab)
   expect figures(tab).starts_with("Moves 0,")
+}
+
+type Upset =
+  | wheel
+  | end_key
+  | wheel_and_back
+  | turn
+  | turn_and_back
+  | wider
+  | shorter
+  | taller
+  | idle_wheel
+
+// Returns whether the desk was ever somewhere else in the window.
+fn Upset.shifts_desk(self, tab: BrowserTab, width: Int, height: Int) -> Bool {
+  before = tab.bounding_box(css(".board"))
+  match self {
+    :wheel | :wheel_and_back => tab.scroll_by(css(".board"), 0.0, 30.0)
+    :idle_wheel => tab.scroll_by(css(".board"), 0.0, -30.0)
+    :end_key => tab.press("end")
+    :turn | :turn_and_back => tab.resize(height, width)
+    :wider => tab.resize(width + 40, height)
+    :shorter => tab.resize(width, height - 20)
+    :taller => tab.resize(width, height + 20)
+  }
+
+  wait(500ms)
+  has_shifted = tab.bounding_box(css(".board")) != before
+  if self == :wheel_and_back { tab.scroll_by(css(".board"), 0.0, -30.0) }
+  if self == :turn_and_back { tab.resize(width, height) }
+  has_shifted
+}
+
+test "a drag ends with no further move if the desk shifts under it, and otherwise goes on" {
+  set_time_limit(300s)
+  (hand, width, height) = each((Hand.finger, 375, 667), (Hand.mouse, 1366, 600))
+  tab = if hand == :finger { open_touch_screen(width, height, 15) } else { open_wide(15) }
+  for upset in Upset.all {
+    for made in 0..=1 {
+      tab.resize(width, height)
+      tab.scroll_by(css(".board"), 0.0, -2000.0)
+      tab.press("r")
+      (reached, onward) = (middle_of(tab, 4, 3 + made), middle_of(tab, 5, 3 + made))
+      hand.press(tab, middle_of(tab, 4, 3))
+      hand.move(tab, reached)
+      has_shifted = upset.shifts_desk(tab, width, height)
+      hand.move(tab, (reached.0 + 1.0, reached.1))
+      expect (upset, sheet_at(tab, "Minutes 1")) == (upset, "2,{2 + made}")
+      hand.move(tab, onward)
+      hand.lift(tab)
+      if has_shifted {
+        expect (upset, sheet_at(tab, "Minutes 1")) == (upset, "2,{2 + made}")
+        hand.press(tab, middle_of(tab, 4, 3 + made))
+        hand.move(tab, middle_of(tab, 5, 3 + made))
+        hand.lift(tab)
+      }
+
+      expect (upset, sheet_at(tab, "Minutes 1")) == (upset, "3,{2 + made}")
+      expect figures(tab).starts_with("Moves {made + 1},")
+    }
+  }
 }
