@@ -53,6 +53,9 @@ The brief left these open, so they were decided here.
 - A staple that went through one sheet is crumpled, even if that sheet was already part of a bundle.
   One that went through several is straight, even if they were already joined. Neither ever changes.
 - A drag ends at a bite that joins sheets, since what's held may have changed shape.
+- A drag only makes the moves that the finger or mouse made. If scrolling, turning, resizing or
+  zooming shifts the desk under a held sheet, that drag ends, and the moves that it had made stay.
+- A second finger that comes down on paper takes over from the first, which then holds nothing.
 - A sound plays with its move, or never. It's dropped if the browser doesn't allow sound yet, as
   during the first touch of a page, or takes over 0.3 seconds to start its audio. Once the browser
   allows sound, each move has its own, which runs to its end unless the browser interrupts it.

@@ -1,14 +1,16 @@
 // Dragging a sheet with a mouse or a finger. Each square that it crosses is a move.
 import browser
 import ./game
+import ./picture/placing { Placing }
 import ./picture/pull { Point, point_under, pulls }
 import ./rules/grid { Direction }
 import ./rules/pile { bundle_covers }
 import ./stage
 
 // `anchor` is where the point that was grabbed now lies. `version` is the game's, as the drag last
-// left it, so that the drag can tell if a key or a button has changed the game since.
-data Grip { pointer: Int, anchor: Point, version: Int, has_pulled: Bool = false }
+// left it, so that the drag can tell if a key or a button has changed the game since. `placing` is
+// where the desk was when it was grabbed.
+data Grip { pointer: Int, anchor: Point, version: Int, placing: Placing, has_pulled: Bool = false }
 
 var grip: Grip? = none
 
@@ -22,13 +24,14 @@ pub fn grab(event: PointerEvent) {
   // A sheet that was picked from the list can be dragged out from under the others.
   is_on_held = bundle_covers(game.desk.sheets, game.desk.sheets[game.held].bundle, anchor.square())
   if not (game.is_dug_out and is_on_held) { game.touch(top) }
-  @grip = Grip { pointer: event.id, anchor, version: game.version }
+  @grip = Grip { pointer: event.id, anchor, version: game.version, placing: Placing.now() }
 }
 
 pub fn pull(event: PointerEvent) {
   // There's no release to hear if a context menu takes it, or if another button is still down.
   if not is_pressed(event) { return let_go(event) }
 
+  end_if_shifted()
   pointer = point_under(event, game.desk.surface)
   while grip_of(event) is some(grip) {
     directions = pulls(grip.anchor, pointer)
@@ -40,6 +43,21 @@ pub fn pull(event: PointerEvent) {
 
     // What's held may just have changed shape, so the player gets to look before going on.
     if game.play.bite == :joined { @grip = none }
+  }
+}
+
+// The pointer is measured against the desk, so a desk that shifts would pull on the sheet.
+fn end_if_shifted() {
+  if @grip is some(grip) and grip.placing.has_shifted() { @grip = none }
+}
+
+// The desk may shift and come back while the pointer is still.
+task watch_desk {
+  run while @grip is not none
+
+  loop {
+    _ = await Window.next_frame()
+    end_if_shifted()
   }
 }
 

@@ -240,8 +240,8 @@ test "a drag ends with no further move if the desk shifts under it, and otherwis
       hand.lift(tab)
       if has_shifted {
         expect (upset, sheet_at(tab, "Minutes 1")) == (upset, "2,{2 + made}")
-        hand.press(tab, middle_of(tab, 4, 3 + made))
-        hand.move(tab, middle_of(tab, 5, 3 + made))
+        hand.press(tab, middle_of(tab, 4, 4 + made))
+        hand.move(tab, middle_of(tab, 5, 4 + made))
         hand.lift(tab)
       }
 
