@@ -75,6 +75,14 @@ class Browser:
         yield phone
         self.call("Target.closeTarget", params=target)
 
+    @contextlib.contextmanager
+    def laptop(self, desk, script, width, height, **more):
+        """The same, with a mouse."""
+        with self.phone(desk, script) as page:
+            page.call("Emulation.setTouchEmulationEnabled", enabled=False)
+            page.resize(width, height, mobile=False, **more)
+            yield page
+
 
 class Phone:
     def __init__(self, browser, session):
@@ -125,6 +133,10 @@ class Phone:
     def press(self, key):
         for kind in ["keyDown", "keyUp"]:
             self.call("Input.dispatchKeyEvent", type=kind, key=key, code=key)
+
+    def press_all(self, keys):
+        for key in keys.split():
+            self.press(f"Arrow{key.title()}" if len(key) > 1 else key)
 
     def drag(self, *squares):
         """Goes through the middle of each (column, row), on a desk that has five rows."""

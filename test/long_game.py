@@ -13,11 +13,6 @@ PRESS = "document.querySelector('.office').dispatchEvent(new KeyboardEvent('keyd
 RIGHT_AND_LEFT = "i % 2 ? 'ArrowLeft' : 'ArrowRight'"
 
 
-def press_all(phone, keys):
-    for key in keys.split():
-        phone.press(f"Arrow{key.title()}" if len(key) > 1 else key)
-
-
 def reply_to(phone, key):
     phone.press(key)
     phone.wait_for(f"!{SAID}.includes('Hang on.')")
@@ -49,7 +44,7 @@ TIME_A_KEY = """new Promise(done => {
 def a_check_that_takes_seconds_delays_no_move(chromium):
     """The search gives up on each of the last four positions, so it's running all the while."""
     with chromium.phone(349, "localStorage.muted = localStorage['warn-me'] = true") as phone:
-        press_all(phone, "s s up s left s s right w w right")
+        phone.press_all("s s up s left s s right w w right")
         times = []
         for key in ["ArrowLeft", "z"] * 5:
             time.sleep(0.2)
@@ -61,7 +56,7 @@ def a_check_that_takes_seconds_delays_no_move(chromium):
 
 def the_stamp_leaves_the_paper_within_two_seconds(chromium):
     with chromium.phone(1, "localStorage.muted = true") as phone:
-        press_all(phone, "right left down right s up w right")
+        phone.press_all("right left down right s up w right")
         stamp = "document.querySelector('.stamp')"
         ends = phone.value(f"{stamp}.getAnimations().map(it => it.effect.getComputedTiming().endTime)")
         assert all(end < 2000 for end in ends), ends
