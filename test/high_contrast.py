@@ -86,8 +86,72 @@ def the_present_move_and_the_open_desk_can_be_read(chromium, theme):
         assert check_words(page, desk, theme) == ["349"]
 
 
+MARKS = "[aria-current]:not([aria-current=false]), [aria-pressed=true], [aria-selected=true]"
+MARKED = f"(document.querySelector('dialog[open]') ?? document).querySelectorAll({json.dumps(MARKS)})"
+
+
+def picture_of(page, element):
+    page.settle()
+    return pixels_in(page, page.value(f"{element}.getBoundingClientRect().toJSON()"))
+
+
+def check_difference(before, after, share, failure):
+    if sum(contrast(*pair) >= 3 for pair in zip(before, after)) < share * len(before):
+        failures.append(failure)
+
+
+def check_marks(page, theme):
+    """Checks whatever is marked just now, and returns its words."""
+    seen = []
+    for i in range(page.value(f"{MARKED}.length")):
+        page.value(f"void (window.marked = {MARKED}[{i}])")
+        words = check_words(page, "marked", theme)
+        seen += words
+        plain = picture_of(page, "marked")
+
+        # A twin that has no mark stands in its place for a moment.
+        page.value("window.twin = marked.cloneNode(true); twin.ariaCurrent = twin.ariaPressed = twin.ariaSelected = null")
+        page.value("marked.replaceWith(twin)")
+        check_difference(plain, picture_of(page, "twin"), 0.05, f"{theme}: the mark on {words} doesn't show")
+        page.value("twin.replaceWith(marked)")
+
+        box = page.value("marked.getBoundingClientRect().toJSON()")
+        page.call("Input.dispatchMouseEvent", type="mouseMoved", x=box["x"] + 8, y=box["y"] + 8)
+        check_words(page, "marked", f"{theme}, hovered")
+        page.call("Input.dispatchMouseEvent", type="mouseMoved", x=0, y=0)
+
+        page.value("marked.focus({ focusVisible: true })")
+        check_words(page, "marked", f"{theme}, focused")
+        page.value("marked.blur()")
+    return seen
+
+
+def all_that_is_marked_can_be_read_and_stands_out(chromium, theme):
+    seen = []
+    with forced_colors(chromium, theme, 2) as page:
+        page.press_all("left right q")
+        page.wait_for("!!document.querySelector('.blame')")
+        seen += check_marks(page, theme)
+        page.press("ArrowLeft")
+        seen += check_marks(page, theme)
+        open_desks(page)
+        seen += check_marks(page, theme)
+    with forced_colors(chromium, theme, 349) as page:
+        open_desks(page)
+        seen += check_marks(page, theme)
+    with forced_colors(chromium, theme, 15) as page:
+        for keys in ["s", "s", "w w"]:
+            page.press_all(keys)
+            seen += check_marks(page, theme)
+
+    kinds = {"Start", "Lost par.", "Lost the desk.", "Bit Lunch menu and Budget 2.", "stapled", "jaws"}
+    kinds |= {"Lunch menu", "Budget 1", "Minutes 1", "Pitch 1", "2. Out to lunch", "349", "4"}
+    assert kinds <= set(seen), kinds - set(seen)
+
+
 with browser() as chromium:
     for theme in ["light", "dark"]:
         the_present_move_and_the_open_desk_can_be_read(chromium, theme)
+        all_that_is_marked_can_be_read_and_stands_out(chromium, theme)
 
-assert not failures, "\n".join(["", *failures])
+assert not failures, "\n".join(["", *dict.fromkeys(failures)])
