@@ -59,6 +59,8 @@ The brief left these open, so they were decided here.
 - A sound plays with its move, or never. It's dropped if the browser doesn't allow sound yet, as
   during the first touch of a page, or takes over 0.3 seconds to start its audio. Once the browser
   allows sound, each move has its own, which runs to its end unless the browser interrupts it.
+- In a high-contrast theme, whatever is marked as present, open or picked has the theme's highlight
+  colors, words and all. In Chromium's light and dark themes, that's a contrast of at least 4.5 to 1.
 - A reload starts the open desk again, and so does leaving it for another and coming back.
 - A hint gives up, and says so, after trying 50,000 positions.
 - A number always names the same desk, since scores and addresses go by it. So if a change makes a

@@ -18,3 +18,13 @@ html, body { background: light-dark(#efe7d6, #332c26); }
 @media (prefers-reduced-motion: reduce) {
   *, ::before, ::after { animation: none !important; transition: none !important; }
 }
+
+/* Stet's look stops a contrast theme from recoloring what's marked, so our own colors have to go. */
+@media (forced-colors: active) {
+  [aria-current]:not([aria-current="false"]), [aria-pressed="true"] {
+    background: Highlight !important;
+    color: HighlightText !important;
+
+    & * { background: none !important; color: inherit !important; }
+  }
+}
