@@ -99,3 +99,5 @@ fn on_page(tab: BrowserTab, place: (F64, F64)) -> (F64, F64) {
   page = tab.bounding_box(css("html"))
   (place.0 - page.x, place.1 - page.y)
 }
+
+pub fn scroll_to_bottom(tab: BrowserTab) { tab.scroll_by(css("aside"), 0.0, 2000.0) }
