@@ -1,6 +1,9 @@
 // That what a player asks for is seen along with the desk, wherever the page was scrolled.
-import test_tabs { BrowserTab, becomes_true, css }
-import ./helpers { open_touch_screen, said, scroll_to_bottom, slide_all }
+import test_tabs { BrowserTab, becomes_true, css, wait }
+import ./helpers {
+  Hand, middle_of, offers, open_touch_screen, press_all, reply_to, said, scroll_to_bottom,
+  slide_all,
+}
 
 with test_tabs
 
@@ -33,4 +36,99 @@ test "a hint and an answer are seen with the whole desk, on a phone that was scr
   await_reply(tab)
   expect said(tab) == "Move 1, Lunch menu left, lost both par and the desk."
   expect_bubble_and_desk(tab, 640)
+}
+
+// These are upright and sideways, and the last three are too small to show the whole game.
+const screens = [
+  (360, 640), (412, 700), (736, 640), (667, 375), (844, 390), (320, 480), (360, 560), (568, 280),
+]
+
+test "however it's asked for and wherever the page was, a reply is seen with the whole desk" {
+  set_time_limit(300s)
+  tab = open_touch_screen(360, 640, 2)
+  if each(true, false) { tab.tap("Hush") }
+  tab.tap("Warn me")
+  press_all(tab, "left right")
+  for (width, height) in screens {
+    tab.resize(width, height)
+
+    // The second Q is for an answer that's already in the bubble.
+    for (distance, key) in [(-2000.0, "h"), (2000.0, "h"), (70.0, "q"), (2000.0, "q")] {
+      tab.scroll_by(css("aside"), 0.0, distance)
+      _ = reply_to(tab, key)
+      expect_bubble_and_desk(tab, height)
+    }
+
+    press_all(tab, "z y")
+    expect becomes_true(5s, () => offers(tab) == ["What went wrong?"])
+    scroll_to_bottom(tab)
+    tab.tap(css(".speech .ask"))
+    await_reply(tab)
+    expect_bubble_and_desk(tab, height)
+  }
+}
+
+test "a reply is seen with the desk if the page was scrolled while the stapler thought" {
+  set_time_limit(120s)
+  tab = open_touch_screen(360, 640, 14)
+  scroll_to_bottom(tab)
+  press_all(tab, "down {each("h", "q")}")
+  expect_bubble_and_desk(tab, 640)
+  scroll_to_bottom(tab)
+  expect said(tab).starts_with("Hang on.")
+  await_reply(tab)
+  expect_bubble_and_desk(tab, 640)
+}
+
+test "a reply doesn't scroll the page until the sheet is let go, and then only if it still stands" {
+  set_time_limit(120s)
+  (tab, hand) = (open_touch_screen(360, 640, 15), Hand.finger)
+  if each(true, false) { tab.tap("Hush") }
+  for key in ["h", "q"] {
+    for is_dropped in [false, true] {
+      scroll_to_bottom(tab)
+      desk = tab.bounding_box(board)
+      hand.press(tab, middle_of(tab, 6, 5))
+      _ = reply_to(tab, key)
+      wait(200ms)
+      expect tab.bounding_box(board) == desk
+      if is_dropped { tab.press("r") }
+      hand.lift(tab)
+      if is_dropped {
+        expect tab.bounding_box(board) == desk
+      } else {
+        expect_bubble_and_desk(tab, 640)
+      }
+
+      tab.press("r")
+    }
+  }
+}
+
+test "words that weren't asked for leave the page where it is" {
+  set_time_limit(120s)
+  tab = open_touch_screen(360, 640, 2)
+  tab.tap("Warn me")
+  for (keys, words) in [
+    ("left", "The lunch menu"),
+    ("up", "That's the edge"),
+    ("right", "The desk can't"),
+    ("left", "Report spoiled"),
+    ("h", "Report spoiled"),
+  ] {
+    expect_no_scroll(tab, keys, words)
+  }
+
+  // An answer only has the page scrolled when it's given, and not for as long as it stands.
+  tab.press("z")
+  _ = reply_to(tab, "q")
+  expect_no_scroll(tab, "up s w b b", "Move 2")
+}
+
+fn expect_no_scroll(tab: BrowserTab, keys: Str, words: Str) {
+  scroll_to_bottom(tab)
+  desk = tab.bounding_box(board)
+  press_all(tab, keys)
+  wait(1s)
+  expect said(tab).starts_with(words) and tab.bounding_box(board) == desk
 }
