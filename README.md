@@ -23,6 +23,11 @@ are of the room that the browser gives the page. A smaller screen may have to be
 bubble then stays in full view at the top. At those sizes and up, the bubble and the whole desk are
 also in view while the trail is open. All of this holds with Hush on too, whenever the bubble is out.
 
+Asking for a hint or "What went wrong?" scrolls the page just far enough to show the bubble and the
+whole desk, with neither over the other, and so does the reply when it comes. If a sheet is held, that
+waits until it's let go. Words that weren't asked for, such as a warning, never scroll the page. So
+they may overlap a desk that has been scrolled under them, as may a reply that's scrolled afterward.
+
 It's written in Stet, whose pages are experimental. It has only been tried in Chromium.
 
 ## Rules

@@ -32,6 +32,9 @@ main { display: flex; justify-content: center; align-items: start; gap: 1rem 2re
 .desk-place > :global(.board) { max-width: var(--desk-width); }
 .grown > :global(.board) { max-width: calc(var(--desk-width) + var(--bubble-room) * var(--aspect)); }
 
+/* The page scrolls by whole pixels, which could leave the desk's last one out of view. */
+.desk-place { scroll-margin-bottom: 1px; }
+
 aside {
   display: grid;
   flex: 0 0 var(--panel-width);
@@ -72,7 +75,8 @@ h2 { margin: 0; font: 700 1.25rem var(--font-heading); }
   .trailing > :global(:not(.trail)) { display: none; }
 }
 
-/* Upright, the panel goes under the desk, and both scroll under the bubble. */
+/* Upright, the panel goes under the desk, and both scroll under the bubble. What's scrolled into view
+   stops short of it. */
 @media (max-width: 46rem) and (min-height: 40rem), (width < 40rem) {
   :global(html) { scroll-padding-top: 6rem; }
   .office { --taken: 25.8rem; --least: 15rem; max-width: none; }

@@ -3,6 +3,7 @@ import ./game
 import ./remarks { Advice }
 import ./rules/grid { Direction }
 import ./rules/solver { Search }
+import ./stage
 
 // The search looks at this many desks between frames, and gives up after this many frames.
 pub const effort_per_frame = 200
@@ -47,4 +48,5 @@ pub fn dismiss() { @latest = none }
 fn give(take given: Advice) {
   game.forget_refusal()  // Or the stapler would go on explaining that instead.
   @latest = (game.version, given)
+  stage.show_reply()
 }

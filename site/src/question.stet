@@ -2,6 +2,7 @@
 import ./game
 import ./hints { effort_per_frame, patience }
 import ./rules/inquest { Inquest, Verdict }
+import ./stage
 
 var asked_at: game.Position? = none
 var found: Verdict? = none
@@ -14,6 +15,7 @@ pub live verdict: Verdict? = if @is_asked { @found } else { none }
 pub fn ask() {
   hints.dismiss()
   game.forget_refusal()
+  stage.show_reply()
   if @is_asked { return }
   @asked_at = game.position
   @found = none
@@ -26,6 +28,7 @@ action think() {
   var inquest = Inquest(game.history.trail, game.level.par, effort_per_frame * patience)
   while @is_asked and @found is none {
     @found = inquest.advance(effort_per_frame)
+    if @found is not none { stage.show_reply() }
     _ = await Window.next_frame()
   }
 }

@@ -12,6 +12,9 @@ import ./warnings
 // Asking the question dismisses a hint, so if there's a hint too, it was asked for later.
 live is_answering = question.is_asked and hints.advice is none
 
+// Whether the bubble has words that the player asked for.
+pub live is_replying = @is_answering or (game.refusal is none and hints.advice is not none)
+
 live answer: Text = remarks.answer(game.history.trail, question.verdict)
 
 // What the stapler has found out about the game, unless a hint has the bubble.
