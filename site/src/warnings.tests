@@ -1,5 +1,9 @@
+import sim { always }
 import test_tabs { BrowserTab, becomes_true, css, role, wait }
-import ./helpers { figures, offers, open_wide, press_all, reply_to, said, sheet_at, slide_all }
+import ./helpers {
+  figures, has_bubble, offers, open_touch_screen, open_wide, press_all, reply_to, said, sheet_at,
+  slide_all,
+}
 
 with test_tabs
 
@@ -81,4 +85,40 @@ test "a check that's overtaken by a restart brings no warning" {
   expect not becomes_true(10s, () => said(tab).ends_with(warning))
   tab.press("z")
   expect becomes_true(30s, () => said(tab).ends_with(warning))
+}
+
+test "a warning is back once a refusal has put a hint's words away" {
+  set_time_limit(120s)
+  tab = open_with_warnings(2)
+  is_hushed = each(true, false)
+  if is_hushed { tab.click("Hush") }
+  press_all(tab, "left right")
+  expect is_warned(tab) and reply_to(tab, "h").starts_with("It can't be finished from here.")
+  tab.press("up")
+  excuse = if is_hushed { "" } else { "That's the edge of the desk. It doesn't count as a move. " }
+  expect has_bubble(tab) and said(tab) == excuse + warning and offers(tab) == ["What went wrong?"]
+  tab.press("z")
+  expect not said(tab).ends_with(warning) and not is_warned(tab)
+}
+
+test "a warning doesn't blink on the way between two positions that were warned of" {
+  set_time_limit(120s)
+  tab = open_touch_screen(360, 640, 15)
+  for label in ["Hush", "Warn me"] { tab.tap(label) }
+  slide_all(tab, "Lunch menu left")
+  expect is_warned(tab)
+  tab.press("left")
+  desk = tab.bounding_box(css(".board"))
+  for label in ["Undo", "Redo", "Undo"] {
+    always(
+      () => said(tab) == warning and tab.bounding_box(css(".board")) == desk,
+      () => {
+        tab.tap(label)
+        wait(500ms)
+      },
+    )
+  }
+
+  tab.tap("Undo")
+  expect figures(tab).starts_with("Moves 0,") and not has_bubble(tab)
 }
