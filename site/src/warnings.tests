@@ -1,8 +1,15 @@
+import random
 import sim { always }
 import test_tabs { BrowserTab, becomes_true, css, role, wait }
+import ./rules/brute_force { has_finish_within }
+import ./rules/catalog { level_numbered }
+import ./rules/desk { Desk }
+import ./rules/grid { Direction }
+import ./rules/history { History }
+import ./words { sheet_name }
 import ./helpers {
-  figures, has_bubble, offers, open_touch_screen, open_wide, press_all, reply_to, said, sheet_at,
-  slide_all,
+  choose, picked, figures, has_bubble, offers, open_touch_screen, open_wide, press_all, reply_to,
+  said, sheet_at, slide_all,
 }
 
 with test_tabs
@@ -121,4 +128,74 @@ test "a warning doesn't blink on the way between two positions that were warned 
 
   tab.tap("Undo")
   expect figures(tab).starts_with("Moves 0,") and not has_bubble(tab)
+}
+
+type Step = slide(Direction) | pick | undo | redo | restart_desk | entry | hint | question
+
+// Up is there three times, since it's refused for the sheet that's picked at first.
+const steps: List<Step> = [
+  :slide(:up), :slide(:up), :slide(:up), :slide(:down), :slide(:left), :slide(:right), :pick, :undo,
+  :undo, :redo, :redo, :entry, :entry, :restart_desk, :hint, :hint, :question,
+]
+
+// Takes the step on the page and in `history`. `entry` is the one to choose, if it's that step.
+fn Step.take_on(self, tab: BrowserTab, edit history: History, start: Desk, entry: Int) {
+  match self {
+    :slide(direction) => {
+      name = picked(tab)[0]
+      names = List.filled_by(start.sheets.size, i => sheet_name(start, i))
+      history.slide(names.find(name) else panic("no {name}"), direction) catch _ {}
+      tab.press(direction.name)
+    }
+    :pick => press_all(tab, "s w")
+    :undo => if history.undo() { tab.press("z") }
+    :redo => if history.redo() { tab.press("y") }
+    :restart_desk => if history.trail.at > 0 {
+      history.restart_from(start)
+      tab.press("r")
+    }
+    :entry => if history.go_to(entry) { choose(tab, entry) }
+    :hint => tab.press("h")
+    :question => tab.press("q")
+  }
+}
+
+test "in a drawn game, a position that was warned of is lost, and is never again without news" {
+  set_time_limit(300s)
+  (number, is_hushed) = each((2, false), (2, true), (15, true))
+  (tab, start) = (open_with_warnings(number), level_numbered(number).start)
+  if is_hushed { tab.click("Hush") }
+  tab.click(css(".layers button", showing: "Lunch menu"))
+  var rng = random.stream(number, Int(is_hushed)), history = History(start), warned = List<Desk>()
+  var has_hint = false, has_answer = false, returns = 0
+  for _ in 0..150 {
+    (step, before) = (steps[rng.below(steps.size)], copy history.trail.present().desk)
+    step.take_on(tab, edit history, start, rng.below(history.trail.entries.size))
+    desk = copy history.trail.present().desk
+    has_moved = desk != before
+    has_hint =
+      step == :hint or (has_hint and not has_moved and step is not :slide(_) | :pick | :question)
+    has_answer = step == :question or (has_answer and not has_moved)
+
+    // No frame has passed yet, so a search can't have covered up a break.
+    if warned.has(desk) {
+      words = said(tab)
+      is_hint = words.starts_with("It can't be finished")
+      is_answer = words.contains(" lost ") or words.contains("thinking back")
+      expect has_bubble(tab) and (is_hint or words.contains("my job")) == has_hint
+      if not has_hint {
+        expect if has_answer { is_answer } else { words.ends_with(warning) }
+      }
+
+      if has_moved { returns += 1 }
+    }
+
+    wait(200ms)
+    if said(tab).ends_with(warning) and not warned.has(desk) {
+      expect not has_finish_within(desk, 1000)
+      warned.push(desk)
+    }
+  }
+
+  expect returns >= 5
 }
