@@ -102,6 +102,7 @@ after which there's no finish at all, of the moves up to the present position.
   earliest if the desk isn't lost, and otherwise the latest. If there's none, it restarts the desk.
 - Any change of position or desk drops the question, the answer and its marks. Picking a sheet and a
   refused move don't. Of a hint and an answer, the bubble has the one that was asked for last.
+  Once a refused move has put a hint's words away, the answer or the warning that they hid is back.
 
 **"Warn me"** starts off, and is kept in the browser. While it's on, the stapler checks each position
 that the game comes to, by a move or by Undo, Redo or the trail. It has a hint's limit, and only

@@ -4,34 +4,31 @@ import ./hints
 import ./hush
 import ./picture/scale { center, picture_width, side_margin }
 import ./question
-import ./remarks
+import ./remarks { Advice }
 import ./rules/level { stars_for }
 import ./stars { StarRow }
 import ./warnings
 
+// A refused move puts a hint's words away, and then it's as if the hint hadn't been asked for.
+live advice: Advice? = if game.refusal is none { hints.advice } else { none }
+
 // Asking the question dismisses a hint, so if there's a hint too, it was asked for later.
-live is_answering = question.is_asked and hints.advice is none
+live is_answering = question.is_asked and @advice is none
 
 // Whether the bubble has words that the player asked for.
-pub live is_replying = @is_answering or (game.refusal is none and hints.advice is not none)
+pub live is_replying = question.is_asked or @advice is not none
 
 live answer: Text = remarks.answer(game.history.trail, question.verdict)
 
-// What the stapler has found out about the game, unless a hint has the bubble.
-live news: Text? = if @is_answering {
+// All that a hushed stapler says while the game is on.
+live message: Text? = if @advice is some(advice) {
+  remarks.advise(game.level, game.desk, advice)
+} else if @is_answering {
   @answer
-} else if warnings.is_warning and hints.advice is none {
+} else if warnings.is_warning {
   remarks.warning
 } else {
   none
-}
-
-// All that a hushed stapler says while the game is on. A refused move displaces a hint, but a drag
-// may go on being refused, and that mustn't hide the news.
-live message: Text? = if game.refusal is none and hints.advice is some(advice) {
-  remarks.advise(game.level, game.desk, advice)
-} else {
-  @news
 }
 
 live comment: Text = if hush.is_on {
