@@ -1,4 +1,4 @@
-import random
+import random { Rng }
 import sim { always }
 import test_tabs { BrowserTab, becomes_true, css, role, wait }
 import ./rules/brute_force { has_finish_within }
@@ -130,31 +130,45 @@ test "a warning doesn't blink on the way between two positions that were warned 
   expect figures(tab).starts_with("Moves 0,") and not has_bubble(tab)
 }
 
-type Step = slide(Direction) | pick | undo | redo | restart_desk | entry | hint | question
+type Step = slide(Direction) | pick(Text) | undo | redo | restart_desk | entry | hint | question
 
-// Up is there three times, since it's refused for the sheet that's picked at first.
+// Up is often refused, and comes three times so that it often follows a hint.
 const steps: List<Step> = [
-  :slide(:up), :slide(:up), :slide(:up), :slide(:down), :slide(:left), :slide(:right), :pick, :undo,
-  :undo, :redo, :redo, :entry, :entry, :restart_desk, :hint, :hint, :question,
+  :slide(:up), :slide(:up), :slide(:up), :slide(:down), :slide(:left), :pick("Budget 1"), :undo,
+  :undo, :undo, :redo, :redo, :entry, :entry, :hint, :hint, :question,
 ]
 
-// Takes the step on the page and in `history`. `entry` is the one to choose, if it's that step.
-fn Step.take_on(self, tab: BrowserTab, edit history: History, start: Desk, entry: Int) {
+// A drawn game soon wanders off or is spoiled, so each round begins again and loses the desk.
+fn draw_rounds(edit rng: Rng, opening: Str) -> List<Step> {
+  var losing: List<Step> = [:restart_desk]
+  for move in opening.split(',') {
+    (name, some(way)) = move.trim().cut_last(' ') else panic("{move} isn't a move")
+    losing.extend([:pick(name), :slide(Direction.from_name(way) else panic("{way} isn't a way"))])
+  }
+
+  List.filled(5, losing).flat_map(it => it + List.filled_by(14, _ => steps[rng.below(steps.size)]))
+}
+
+// `entry` is the one to choose, if it's that step.
+fn Step.take_in(self, edit history: History, start: Desk, held: Int, entry: Int) {
   match self {
-    :slide(direction) => {
-      name = picked(tab)[0]
-      names = List.filled_by(start.sheets.size, i => sheet_name(start, i))
-      history.slide(names.find(name) else panic("no {name}"), direction) catch _ {}
-      tab.press(direction.name)
-    }
-    :pick => press_all(tab, "s w")
-    :undo => if history.undo() { tab.press("z") }
-    :redo => if history.redo() { tab.press("y") }
-    :restart_desk => if history.trail.at > 0 {
-      history.restart_from(start)
-      tab.press("r")
-    }
-    :entry => if history.go_to(entry) { choose(tab, entry) }
+    :slide(direction) => history.slide(held, direction) catch _ {}
+    :undo => _ = history.undo()
+    :redo => _ = history.redo()
+    :restart_desk => if history.trail.at > 0 { history.restart_from(start) }
+    :entry => _ = history.go_to(entry)
+    :pick(_) | :hint | :question => {}
+  }
+}
+
+fn Step.take_on(self, tab: BrowserTab, entry: Int) {
+  match self {
+    :slide(direction) => tab.press(direction.name)
+    :pick(name) => tab.click(css(".layers button", showing: name))
+    :undo => tab.press("z")
+    :redo => tab.press("y")
+    :restart_desk => tab.press("r")
+    :entry => choose(tab, entry)
     :hint => tab.press("h")
     :question => tab.press("q")
   }
@@ -162,22 +176,36 @@ fn Step.take_on(self, tab: BrowserTab, edit history: History, start: Desk, entry
 
 test "in a drawn game, a position that was warned of is lost, and is never again without news" {
   set_time_limit(300s)
-  (number, is_hushed) = each((2, false), (2, true), (15, true))
+  (number, is_hushed, opening) = each(
+    (15, true, "Lunch menu left, Lunch menu left"),
+    (
+      5,
+      false,
+      "Minutes 2 up, Minutes 2 left, Budget 1 left, Minutes 2 left, Minutes 1 up, Budget 1 up, Budget 1 up, Budget 1 down",
+    ),
+  )
   (tab, start) = (open_with_warnings(number), level_numbered(number).start)
   if is_hushed { tab.click("Hush") }
-  tab.click(css(".layers button", showing: "Lunch menu"))
-  var rng = random.stream(number, Int(is_hushed)), history = History(start), warned = List<Desk>()
+  var rng = random.stream(number, 0), history = History(start), warned = List<Desk>()
   var has_hint = false, has_answer = false, returns = 0
-  for _ in 0..150 {
-    (step, before) = (steps[rng.below(steps.size)], copy history.trail.present().desk)
-    step.take_on(tab, edit history, start, rng.below(history.trail.entries.size))
+  names = List.filled_by(start.sheets.size, i => sheet_name(start, i))
+  for step in draw_rounds(edit rng, opening) {
+    before = copy history.trail.present().desk
+    entry = rng.below(history.trail.entries.size)
+    step.take_in(edit history, start, names.find(picked(tab)[0]) else panic("no such sheet"), entry)
     desk = copy history.trail.present().desk
     has_moved = desk != before
+    if has_moved and warned.has(before) and warned.has(desk) {
+      always(() => tab.is_visible(css(".speech.warned")), () => step.take_on(tab, entry))
+      if step is not :slide(_) { returns += 1 }
+    } else {
+      step.take_on(tab, entry)
+    }
+
     has_hint =
-      step == :hint or (has_hint and not has_moved and step is not :slide(_) | :pick | :question)
+      step == :hint or (has_hint and not has_moved and step is not :slide(_) | :pick(_) | :question)
     has_answer = step == :question or (has_answer and not has_moved)
 
-    // No frame has passed yet, so a search can't have covered up a break.
     if warned.has(desk) {
       words = said(tab)
       is_hint = words.starts_with("It can't be finished")
@@ -186,8 +214,6 @@ test "in a drawn game, a position that was warned of is lost, and is never again
       if not has_hint {
         expect if has_answer { is_answer } else { words.ends_with(warning) }
       }
-
-      if has_moved { returns += 1 }
     }
 
     wait(200ms)
