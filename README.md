@@ -107,6 +107,8 @@ after which there's no finish at all, of the moves up to the present position.
 **"Warn me"** starts off, and is kept in the browser. While it's on, the stapler checks each position
 that the game comes to, by a move or by Undo, Redo or the trail. It has a hint's limit, and only
 speaks if it's sure that the desk can't be finished. A warning stands through any further moves.
+A position that was warned of is remembered until another desk is opened, so going between two of
+them keeps the warning without a break. Any other has to be checked first, unless it follows one.
 
 None of these costs stars or changes a best score. Within two seconds, the FILED or SPOILED stamp
 has moved off the paper, to the top edge of the desk. With reduced motion, it starts there.
@@ -157,10 +159,12 @@ The trail (trail.stet and history.stet):
 - Each entry is exactly what its move made of the entry before, staples and all.
 - A new move alters no earlier entry. Choosing an entry goes to it, and alters none.
 
-Hints, warnings and "What went wrong?" (solver.stet and inquest.stet):
+Hints, warnings and "What went wrong?" (solver.stet, lost.stet and inquest.stet):
 
 - A finish that the solver finds, from any position, can be played, and none is shorter. If it says
   that a desk can't be finished, it can't.
+- A position that's held to be lost, as one must be for a warning, can't be finished. Once it has
+  been remembered it's always known at once, and so is any that the trail leads to from it.
 - If a move is blamed for losing par or the desk, that was within reach at every earlier entry of the
   trail, and has been out of reach ever since.
 - Whatever is said to be kept is still within reach. Whatever is said to be lost isn't, even when no

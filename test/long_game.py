@@ -54,6 +54,32 @@ def a_check_that_takes_seconds_delays_no_move(chromium):
         assert sorted(times)[len(times) // 2] < 100
 
 
+# Slides the picked sheet up and down 1,010 times, and counts the moves that leave a warning out.
+COUNT_WARNINGS = """(async () => {
+  let count = 0
+  for (let i = 0; i < 1010; i++) {
+    %s
+    await scheduler.yield()
+    count += !!document.querySelector('.warned')
+  }
+  return count
+})()""" % (PRESS % "i % 2 ? 'ArrowDown' : 'ArrowUp'")
+
+
+def a_warning_outlasts_the_trail_and_delays_no_move(chromium):
+    with chromium.phone(5, "localStorage.muted = localStorage['warn-me'] = true") as phone:
+        phone.press_all("w up left w w left w w left s up s up")
+        phone.wait_for("!!document.querySelector('.warned')")
+        assert phone.value(COUNT_WARNINGS) == 1010 and phone.value(MOVES) == 1016
+
+        # Each move now has a whole trail to compare with the positions that were lost.
+        phone.press_all("r left")
+        assert phone.value(COUNT_WARNINGS) == 0 and phone.value(MOVES) == 1011
+        times = [round(phone.value(TIME_A_KEY % (PRESS % json.dumps(key)))) for key in "zy" * 5]
+        print(f"With 1,000 moves in the trail and as many lost, keys were drawn in {times} ms.")
+        assert sorted(times)[len(times) // 2] < 100
+
+
 def the_stamp_leaves_the_paper_within_two_seconds(chromium):
     with chromium.phone(1, "localStorage.muted = true") as phone:
         phone.press_all("right left down right s up w right")
@@ -67,4 +93,5 @@ def the_stamp_leaves_the_paper_within_two_seconds(chromium):
 with browser() as chromium:
     a_game_longer_than_undo_reaches_blames_no_move(chromium)
     a_check_that_takes_seconds_delays_no_move(chromium)
+    a_warning_outlasts_the_trail_and_delays_no_move(chromium)
     the_stamp_leaves_the_paper_within_two_seconds(chromium)

@@ -2,6 +2,7 @@
 import storage
 import ./game
 import ./hints { effort_per_frame, patience }
+import ./rules/lost { LostDesks }
 import ./rules/solver { Search }
 
 live saved = storage.slot("warn-me", false)
@@ -15,16 +16,28 @@ pub fn set(is_wanted: Bool) { @saved.set(is_wanted) }
 const effort_per_look = 20
 const time_per_frame = 8ms
 
-var lost_at: game.Position? = none
+var lost = LostDesks()
 
-// No move can save a desk that's lost, so a warning stands until the next jump.
-pub live is_warning = @is_on and game.outcome == :playing and @lost_at?.jumps == game.position.jumps
+pub live is_warning = @is_on and game.outcome == :playing and @lost.dooms(game.history.trail)
+
+// The position that a search began from may drop off the trail, while the warning stands.
+task remember {
+  run while @is_warning
+  restart on game.position
+
+  @lost.keep_present(game.history.trail)
+}
+
+task forget_last_desk {
+  restart on game.number
+
+  @lost = LostDesks()
+}
 
 task check {
   run while @is_on and game.outcome == :playing and game.desk.moves > 0 and not @is_warning
   restart on game.position
 
-  position = game.position
   var search = Search(game.desk), resumed = Clock.monotonic()
   for tried in 0..effort_per_frame * patience by effort_per_look {
     if tried % effort_per_frame == 0 or Clock.monotonic() - resumed > time_per_frame {
@@ -35,10 +48,7 @@ task check {
     match search.advance(effort_per_look) {
       :searching => {}
       :found(_) => return
-      :hopeless => {
-        @lost_at = position
-        return
-      }
+      :hopeless => return @lost.learn_from(search)
     }
   }
 }

@@ -146,7 +146,7 @@ fn draw_rounds(edit rng: Rng, opening: Str) -> List<Step> {
     losing.extend([:pick(name), :slide(Direction.from_name(way) else panic("{way} isn't a way"))])
   }
 
-  List.filled(5, losing).flat_map(it => it + List.filled_by(14, _ => steps[rng.below(steps.size)]))
+  List.filled(8, losing).flat_map(it => it + List.filled_by(14, _ => steps[rng.below(steps.size)]))
 }
 
 // `entry` is the one to choose, if it's that step.

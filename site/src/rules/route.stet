@@ -31,6 +31,10 @@ pub spec fn finishes(desk: Desk, route: [Move]) -> Bool {
   made(desk, move) is some(next) and finishes(next, route[1..])
 }
 
+pub spec fn is_lost(desk: Desk) -> Bool {
+  every route: AnyRoute { not finishes(desk, route.moves) }
+}
+
 pub spec fn is_shortest(desk: Desk, route: [Move]) -> Bool {
   finishes(desk, route) and every other: List<Move> {
     if finishes(desk, other) { route.size <= other.size }

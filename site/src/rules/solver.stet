@@ -4,7 +4,7 @@ import ./desk { Desk, Surface, moves_per_bite }
 import ./grid { Direction }
 import ./guess { fewest_moves_left, guess, guess_is_low }
 import ./pile { Sheet }
-import ./route { AnyRoute, Move, finishes, is_shortest, made }
+import ./route { AnyRoute, Move, finishes, is_lost, is_shortest, made }
 
 part proofs/solver
 
@@ -48,6 +48,8 @@ pub fn Search.advance(edit self, effort: Int) -> Progress {
     every route: AnyRoute { not finishes(@start(), route.moves) }
   }
 
+  claim if result is :hopeless { @lost_start() == @start() }
+
   for _ in 0..effort {
     proof frontier_bounds_routes(@tree)
     next = copy @tree.frontier.peek() else return :hopeless
@@ -60,6 +62,14 @@ pub fn Search.advance(edit self, effort: Int) -> Progress {
   }
 
   :searching
+}
+
+// The desk that the search began from, once it has found that to be hopeless.
+pub fn Search.lost_start(self) -> Desk? {
+  claim if result is some(desk) { desk == @start() and is_lost(desk) }
+
+  proof frontier_bounds_routes(@tree)
+  if @tree.frontier.peek() is none { @tree.start } else { none }
 }
 
 // Whether the search has already gone far enough to show that no game ends within `moves` in all.
