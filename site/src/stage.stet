@@ -32,13 +32,17 @@ task unpin_new_desk {
 // Whether the page has yet to be scrolled for something that the player asked for.
 var owes_reply_a_view = false
 
-// The bubble sticks to the top of a page that's scrolled, where it may cover what it's talking about.
+// The bubble sticks to the top of a page that's scrolled, where it may cover what it's talking
+// about.
 pub fn show_reply() { @owes_reply_a_view = true }
 
 task scroll_back_for_reply {
   run while @owes_reply_a_view and @pin is none
 
   await next_draw()
-  if speech.is_replying { document.element(".desk-place").scroll_into_view(block: :nearest) }
+  if speech.is_replying {
+    document.element(".desk-place").scroll_into_view(block: :nearest)
+  }
+
   @owes_reply_a_view = false
 }

@@ -1,6 +1,9 @@
-// That a hushed desk holds still under a drag, and for no longer.
+// That the desk holds still under a drag, and for no longer.
 import test_tabs { BoundingBox, BrowserTab, css, role, wait }
-import ./helpers { figures, has_bubble, open_touch_screen, open_wide, press_all, said, sheet_at }
+import ./helpers {
+  Hand, figures, has_bubble, middle_of, open_touch_screen, open_wide, press_all, said,
+  scroll_to_bottom, sheet_at, slide_all,
+}
 
 with test_tabs
 
@@ -89,4 +92,36 @@ test "however a drag ends, the bubble is free to come out" {
 
   tab.press("h")
   expect has_bubble(tab)
+}
+
+test "a drag that spoils the desk leaves it in place, in a window that's scrolled to the bottom" {
+  (tab, hand) = (open_wide(12), Hand.mouse)
+  tab.resize(815, 631)
+  if each(true, false) { tab.click("Hush") }
+  slide_all(tab, "Budget 1 down, Budget 1 up")
+  scroll_to_bottom(tab)
+  desk = tab.bounding_box(board)
+  hand.press(tab, middle_of(tab, 6, 1))
+  hand.move(tab, middle_of(tab, 5, 1))
+  wait(500ms)
+  expect figures(tab).starts_with("Moves 3,") and tab.has_text(role(:alert), "Report spoiled.")
+  expect tab.bounding_box(board) == desk
+}
+
+test "a drag that files the desk leaves it in place, on a phone that's scrolled to the bottom" {
+  set_time_limit(120s)
+  (tab, hand) = (open_touch_screen(412, 700, 10), Hand.finger)
+  if each(true, false) { tab.tap("Hush") }
+  slide_all(tab, "Minutes 2 left, Pitch 1 down, Budget 2 down, Minutes 1 left, Minutes 1 up")
+  slide_all(tab, "Minutes 2 left, Minutes 2 left, Budget 2 right, Budget 2 down, Minutes 1 right")
+  slide_all(tab, "Minutes 1 left, Minutes 1 left, Pitch 1 up, Pitch 2 left")
+  tab.tap(css(".layers button", showing: "Minutes 2"))
+  scroll_to_bottom(tab)
+  desk = tab.bounding_box(board)
+  hand.press(tab, middle_of(tab, 3, 4))
+  hand.move(tab, middle_of(tab, 4, 4))
+  wait(500ms)
+  expect tab.bounding_box(board) == desk
+  hand.lift(tab)
+  expect said(tab).starts_with("All filed. 15 moves") and tab.count(css(".speech .earned")) == 3
 }
