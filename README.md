@@ -60,6 +60,9 @@ The brief left these open, so they were decided here.
 - A drag ends at a bite that joins sheets, since what's held may have changed shape.
 - A drag only makes the moves that the finger or mouse made. If scrolling, turning, resizing or
   zooming shifts the desk under a held sheet, that drag ends, and the moves that it had made stay.
+- Until a sheet is let go, the game never shifts or resizes the desk on the screen, however the page
+  was scrolled. The bubble and the panel keep their heights meanwhile. So words that outgrow the
+  bubble, as in large type, spill below it, and a panel that grows is cut short.
 - A second finger that comes down on paper takes over from the first, which then holds nothing.
 - A sound plays with its move, or never. It's dropped if the browser doesn't allow sound yet, as
   during the first touch of a page, or takes over 0.3 seconds to start its audio. Once the browser

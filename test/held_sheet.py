@@ -37,6 +37,7 @@ def a_drag_ends_when_the_desk_shifts_on_the_glass_alone(chromium):
 
 
 DESK = "document.querySelector('.board').getBoundingClientRect().toJSON()"
+NOT_THINKING = "!document.querySelector('.speech').textContent.includes('Hang on.')"
 
 # Some point of the window that has paper showing, if there's one.
 PAPER = """(() => {
@@ -98,6 +99,7 @@ def the_game_never_shifts_a_desk_that_is_held(chromium, desk, is_touch):
             # The first begins with the game over, and the second just before that. The B leaves
             # Hush switched, so each is tried both ways.
             for keys in ["q z h b q", "y q z y"]:
+                page.wait_for(NOT_THINKING)  # Or the last reply could scroll the page before the press.
                 page.resize(width, height or 2000, mobile=is_touch)
                 if not height:
                     page.resize(width, page.value("Math.ceil(document.body.getBoundingClientRect().height)"), mobile=is_touch)

@@ -46,6 +46,10 @@ aside {
   box-shadow: 0 1px 4px #0002;
 }
 
+/* While a sheet is held, nothing around the desk may change its height. */
+.pinned :global(.speech) { height: calc(var(--pinned-bubble) * 1px); align-items: safe center; }
+.pinned aside { height: calc(var(--pinned-panel) * 1px); align-content: start; contain: paint; }
+
 hgroup p, .how { margin: 0; color: var(--muted-foreground); font-size: 0.8rem; }
 h2 { margin: 0; font: 700 1.25rem var(--font-heading); }
 

@@ -23,7 +23,10 @@ view Page() {
   <div
     class="office"
     class.hushed={stage.layout.is_hushed}
+    class.pinned={stage.is_pinned}
     style.--aspect={@aspect}
+    style.--pinned-bubble={stage.pinned_heights?.bubble}
+    style.--pinned-panel={stage.pinned_heights?.panel}
     on.keydown={commands.press(event)}
   >
     <title>"{game.level.title} · The Bored Stapler"</title>

@@ -125,3 +125,14 @@ test "a drag that files the desk leaves it in place, on a phone that's scrolled 
   hand.lift(tab)
   expect said(tab).starts_with("All filed. 15 moves") and tab.count(css(".speech .earned")) == 3
 }
+
+test "opening and closing the trail doesn't scroll a short window while a sheet is held" {
+  (tab, hand) = (open_wide(5), Hand.mouse)
+  tab.resize(390, 350)
+  desk = tab.bounding_box(board)
+  hand.press(tab, middle_of(tab, 2, 2))
+  for target in [css("#open-trail"), "Close the trail"] {
+    tab.fire_event(target, "click")
+    expect tab.bounding_box(board) == desk
+  }
+}

@@ -5,6 +5,7 @@ import page
 import ../game
 import ../question
 import ../rules/trail { Entry }
+import ../stage
 import ../words { bitten_names, move_name }
 
 // A wide window has room to show the trail all the time, and ignores this.
@@ -18,12 +19,17 @@ live spotlight: Int = match (question.verdict?.desk, question.verdict?.par) {
 
 pub fn open() {
   @is_open = true
-  Window.focus("entry-{@spotlight}")
+  focus("entry-{@spotlight}")
 }
 
 fn close() {
   @is_open = false
-  Window.focus("open-trail")
+  focus("open-trail")
+}
+
+// The page scrolls to whatever gets the focus, which it mustn't while a sheet is held.
+fn focus(id: Str) {
+  if not stage.is_pinned { Window.focus(id) }
 }
 
 // This scrolls the list alone. If the page moved too, so would the desk, under a drag.
