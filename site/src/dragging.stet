@@ -53,7 +53,7 @@ fn end_if_shifted() {
 
 // The desk may shift and come back while the pointer is still.
 task watch_desk {
-  run while @grip is not none
+  run while @grip?.version == game.version
 
   loop {
     _ = await Window.next_frame()
