@@ -24,9 +24,10 @@ bubble then stays in full view at the top. At those sizes and up, the bubble and
 also in view while the trail is open. All of this holds with Hush on too, whenever the bubble is out.
 
 Asking for a hint or "What went wrong?" scrolls the page just far enough to show the bubble and the
-whole desk, with neither over the other, and so does the reply when it comes. If a sheet is held, that
-waits until it's let go. Words that weren't asked for, such as a warning, never scroll the page. So
-they may overlap a desk that has been scrolled under them, as may a reply that's scrolled afterward.
+whole desk, with neither over the other, and so does the reply when it comes. If a sheet is held,
+that waits until it's let go. Words that weren't asked for, such as a warning, never scroll the page,
+so they may overlap a desk that has been scrolled under them. So may a reply, if the page is scrolled
+after it has come.
 
 It's written in Stet, whose pages are experimental. It has only been tried in Chromium.
 
@@ -166,8 +167,9 @@ Hints, warnings and "What went wrong?" (solver.stet, lost.stet and inquest.stet)
 
 - A finish that the solver finds, from any position, can be played, and none is shorter. If it says
   that a desk can't be finished, it can't.
-- A position that's held to be lost, as one must be for a warning, can't be finished. Once it has
-  been remembered it's always known at once, and so is any that the trail leads to from it.
+- A warning needs a position that's remembered as lost, or that the trail leads to from one. No such
+  position can be finished, and remembering one forgets no other. That the page remembers each one
+  that it warns of is only tested.
 - If a move is blamed for losing par or the desk, that was within reach at every earlier entry of the
   trail, and has been out of reach ever since.
 - Whatever is said to be kept is still within reach. Whatever is said to be lost isn't, even when no
@@ -228,6 +230,15 @@ Scores (overtime.stet, level.stet, catalog.stet and record.stet):
   for the chatter. On the 106 screens, a hushed game is in view with its bubble out or away. On those
   and five smaller ones, the desk takes the bubble's room, and the bubble moves no button. What's
   read out is judged by the page's live regions, and no screen reader was tried.
+- That a drag ends when the desk shifts, and only then, for nine ways of scrolling, turning and
+  resizing, by mouse and by finger. test/held_sheet.py adds zooming and a half turn. It also checks
+  that the game doesn't shift a held desk, on ten scrolled screens, some with scroll bars or large type.
+- That a hint or an answer is seen with the whole desk, on eight screens, and that nothing else
+  scrolls the page for the bubble.
+- That a warned position has its warning whenever the game is there, with no break. That's watched
+  through two drawn games, and test/long_game.py keeps a warning through 1,010 moves.
+- That marks can be read in high contrast. test/high_contrast.py measures their pixels in Chromium's
+  two emulated themes. No real Windows theme was tried.
 - Which sounds play, and that none is kept for a later move. test/sounds.py listens to the built page
   in Chromium, before and after its first touch, hushed, and with audio that's slow or interrupted.
 
@@ -239,8 +250,9 @@ The page is in site/src. rules/ has the rules, the desks, the trail, the solver 
 what went wrong, with no vars or views, and rules/proofs/ has the lemmas of the last two. game.stet
 holds the game that's being played, and hints.stet, question.stet and warnings.stet search it.
 speech.stet decides what the stapler says, and stage.stet whether the bubble or the desk has the room
-for it. picture/ draws the desk in SVG, and panel/ and dialogs/ are the HTML around it. The scripts
-in test/ drive the built site, for what a page test can't check, which is sound and real time.
+for it, and when the page may move. picture/ draws the desk in SVG, and panel/ and dialogs/ are the
+HTML around it. The scripts in test/ drive the built site, for what a page test can't check: sound,
+real time, forced colors, zoom, scroll bars and the browser's font.
 
 The page uses Stet's look, icons, dialog, tooltips and shortcuts. It leaves out these parts.
 
