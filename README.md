@@ -167,9 +167,9 @@ Hints, warnings and "What went wrong?" (solver.stet, lost.stet and inquest.stet)
 
 - A finish that the solver finds, from any position, can be played, and none is shorter. If it says
   that a desk can't be finished, it can't.
-- A warning needs a position that's remembered as lost, or that the trail leads to from one. No such
-  position can be finished, and remembering one forgets no other. That the page remembers each one
-  that it warns of is only tested.
+- A position that's remembered as lost can't be finished, and nor can any that the trail leads to
+  from it. Remembering one forgets no other. That the page warns of just those, and remembers each
+  one that it warns of, is only tested.
 - If a move is blamed for losing par or the desk, that was within reach at every earlier entry of the
   trail, and has been out of reach ever since.
 - Whatever is said to be kept is still within reach. Whatever is said to be lost isn't, even when no
