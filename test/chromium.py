@@ -10,6 +10,8 @@ import tempfile
 import threading
 import time
 
+MOVES = "Number(document.querySelector('.figures dd').textContent)"
+
 
 class QuietHandler(http.server.SimpleHTTPRequestHandler):
     def log_message(self, *_):
@@ -130,9 +132,12 @@ class Phone:
         self.touch("touchStart", (box["x"] + box["width"] / 2, box["y"] + box["height"] / 2))
         self.touch("touchEnd")
 
-    def press(self, key):
+    def mouse(self, kind, point, button="none"):
+        self.call("Input.dispatchMouseEvent", type=kind, x=point[0], y=point[1], button=button)
+
+    def press(self, key, modifiers=0):
         for kind in ["keyDown", "keyUp"]:
-            self.call("Input.dispatchKeyEvent", type=kind, key=key, code=key)
+            self.call("Input.dispatchKeyEvent", type=kind, key=key, code=key, modifiers=modifiers)
 
     def press_all(self, keys):
         for key in keys.split():

@@ -5,9 +5,7 @@ import json
 import sys
 
 sys.dont_write_bytecode = True
-from chromium import browser
-
-MOVES = "Number(document.querySelector('.figures dd').textContent)"
+from chromium import MOVES, browser
 
 
 def zoom_in(phone):

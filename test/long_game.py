@@ -5,9 +5,8 @@ import sys
 import time
 
 sys.dont_write_bytecode = True
-from chromium import browser
+from chromium import MOVES, browser
 
-MOVES = "Number(document.querySelector('.figures dd').textContent)"
 SAID = "document.querySelector('.speech .words').textContent"
 PRESS = "document.querySelector('.office').dispatchEvent(new KeyboardEvent('keydown', { key: %s, bubbles: true }))"
 RIGHT_AND_LEFT = "i % 2 ? 'ArrowLeft' : 'ArrowRight'"

@@ -1,6 +1,6 @@
 // That the page fits the screen, with a mouse and with a touch screen, whose buttons are larger.
 import test_tabs { BrowserTab, css, open_blank_tab }
-import ./helpers { press_all }
+import ./helpers { open_touch_screen, open_wide, press_all }
 
 with test_tabs
 
@@ -122,5 +122,30 @@ test "the whole desk can be seen at once, and leaves a finger room to scroll" {
       expect spare_width >= 0.0 and spare_height >= 0.0
       expect max(spare_width / 2.0, spare_height) >= finger
     }
+  }
+}
+
+// `usual` and `hushed` are the widths of the desk's whole picture, in pixels.
+table Device | width: Int | height: Int | is_touch: Bool | usual: F64 | hushed: F64 {
+  upright    | 360        | 640         | true           | 250.0      | 344.0
+  sideways   | 667        | 375         | true           | 296.0      | 331.0
+  narrow     | 1247       | 768         | false          | 668.0      | 754.0
+  wide       | 1248       | 768         | false          | 616.0      | 616.0
+}
+
+test "each layout gives the fullest desk its width, and only a wide window shows the trail" {
+  set_time_limit(120s)
+  device = each(Device.all)
+  tab = if device.is_touch {
+    open_touch_screen(device.width, device.height, 15)
+  } else {
+    open_wide(15)
+  }
+
+  tab.resize(device.width, device.height)
+  for width in [device.usual, device.hushed] {
+    expect tab.bounding_box(css(".board")).width.round() == width
+    expect tab.is_visible(css(".trail")) == (device == :wide)
+    tab.click("Hush")
   }
 }

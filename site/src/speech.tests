@@ -1,5 +1,5 @@
 import test_tabs { css, open_tab, role }
-import ./helpers { press_all, said, sheet_at }
+import ./helpers { picked, press_all, said, sheet_at, slide_all }
 
 with test_tabs
 
@@ -61,4 +61,32 @@ test "shoving something at the stapler is refused for that reason" {
   tab = open_tab("/?desk=19")
   tab.press("right")
   expect said(tab) == "Don't shove things at me. It doesn't count as a move."
+}
+
+test "a bite of nothing is remarked on, and small talk follows it" {
+  tab = open_tab("/?desk=1")
+  slide_all(tab, "Budget 1 right, Budget 2 right, Budget 1 left")
+  expect said(tab) == "Chomp. Nothing there. I bit anyway."
+  slide_all(tab, "Budget 1 right")
+  expect said(tab) == "Is it five o'clock yet?"
+}
+
+test "sheets that were already joined get a second straight staple" {
+  tab = open_tab("/?desk=4")
+  slide_all(tab, "Budget 1 right, Budget 3 right, Budget 2 right")
+  slide_all(tab, "Lunch menu up, Lunch menu up, Budget 2 right")
+  expect said(tab) == "Chomp. Those were already stapled. Now they're more so."
+  expect tab.count(css(".staple")) == 2 and tab.count(css(".staple .joining")) == 2
+  expect tab.texts(css(".reports li")) == ["Budget: 2 pieces"]
+}
+
+test "joining two menus is harmless" {
+  tab = open_tab("/?desk=299")
+  slide_all(tab, "Lunch menu 1 up, Lunch menu 1 up, Lunch menu 1 down")
+  expect said(tab) == "Chomp. Two menus, together at last."
+  menus: List<Text> = ["Lunch menu 1", "Lunch menu 2"]
+  expect picked(tab) == menus
+  expect tab.texts(css(".layers li")).filter(row => row.contains("stapled"))
+    == menus.map(menu => "{menu} stapled in the jaws")
+  expect tab.count(css(".stamp")) == 0 and tab.is_enabled("Slide left")
 }

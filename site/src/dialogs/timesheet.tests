@@ -1,6 +1,6 @@
 import random
-import test_tabs { BrowserTab, css, open_tab }
-import ../helpers { figures, press_all }
+import test_tabs { BrowserTab, css, open_blank_tab, open_tab }
+import ../helpers { figures, press_all, said }
 import ../rules/catalog { par_of }
 
 with test_tabs
@@ -101,4 +101,16 @@ test "the pages list every overtime desk once, in order, with the stars of its b
   }
 
   expect listed == List.filled_by(485, i => "{i + 16}")
+}
+
+test "with every desk finished, a visit and Work overtime both lead to the last" {
+  tab = open_blank_tab()
+  bests = List.filled_by(500, i => "[{i + 1},99]").join(",")
+  tab.store(:local, "best-scores", "\{\"best\":[{bests}]}")
+  tab.visit("/")
+  expect tab.texts(css("hgroup > *")) == ["Overtime, desk 500", "After hours"]
+  expect said(tab) == "Everyone else has gone home."
+  tab.click("Desks")
+  expect tab.texts(css(".total")) == ["15 of 45 stars", "485 of 1455 stars"]
+  expect tab.attribute("Work overtime", "href") == "?desk=500"
 }

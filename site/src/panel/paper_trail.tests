@@ -1,5 +1,7 @@
-import test_tabs { BrowserTab, becomes_true, css, open_blank_tab, open_tab }
-import ../helpers { choose, figures, open_wide, press_all, said, sheet_at, trail }
+import test_tabs { BrowserTab, becomes_true, css, open_tab }
+import ../helpers {
+  choose, figures, open_touch_screen, open_wide, press_all, reply_to, sheet_at, trail,
+}
 
 with test_tabs
 
@@ -59,10 +61,12 @@ test "the keyboard opens the trail, chooses an entry and closes it, and the arro
   expect sheet_at(tab, "Budget 1") == "1,1" and trail(tab) == [] and tab.is_focused("Trail")
 }
 
-fn shows_the_present(tab: BrowserTab) -> Bool {
-  (list, row) = (tab.bounding_box(css(".trail ol")), tab.bounding_box(css("[aria-current=step]")))
+fn shows(tab: BrowserTab, entry: Str) -> Bool {
+  (list, row) = (tab.bounding_box(css(".trail ol")), tab.bounding_box(css(entry)))
   list.y <= row.y and row.y + row.height <= list.y + list.height
 }
+
+fn shows_the_present(tab: BrowserTab) -> Bool { shows(tab, "[aria-current=step]") }
 
 test "the trail follows the present position, and never scrolls the page" {
   set_time_limit(120s)
@@ -84,4 +88,15 @@ test "a long trail opens at the present position" {
   tab.click("Trail")
   expect becomes_true(1s, () => present(tab) == ["80. Budget 1 left"])
   expect tab.is_focused("80. Budget 1 left") and shows_the_present(tab)
+}
+
+test "a long trail opens at the move that's blamed, if there's one" {
+  set_time_limit(120s)
+  tab = open_touch_screen(360, 640, 1)
+  for _ in 0..20 { press_all(tab, "right left") }
+  expect figures(tab).starts_with("Moves 40,")
+  expect reply_to(tab, "q") == "Move 2, Budget 1 left, lost par. The desk isn't lost."
+  tab.tap("Trail")
+  expect becomes_true(1s, () => shows(tab, "#entry-2")) and tab.is_focused(css("#entry-2"))
+  expect not tab.bounding_box(css("#entry-40")).overlaps(tab.bounding_box(css(".trail ol")))
 }
