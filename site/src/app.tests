@@ -1,5 +1,6 @@
 import test_tabs { css, open_tab }
-import ./helpers { drawn_at, press_all, sheet_at }
+import ./helpers/games { files_desk_1, press_all, spoils_desk_1 }
+import ./helpers/pages { drawn_at, sheet_at }
 
 with test_tabs
 
@@ -57,7 +58,7 @@ test "the fullest desk fits a small phone, and a laptop without scrolling" {
 test "a long name with both of its notes still fits a small phone" {
   tab = open_tab("/")
   tab.resize(340, 700)
-  press_all(tab, "w up right right")
+  press_all(tab, spoils_desk_1)
   expect not tab.overflows_horizontally(css("html"))
 }
 
@@ -65,7 +66,7 @@ test "the keys still work once the button that had the focus has gone, or been d
   tab = open_tab("/")
   tab.press("right")
   tab.click("Undo")
-  press_all(tab, "right right down")
+  press_all(tab, files_desk_1)
   tab.click("Next desk")
   tab.press("down")
   expect sheet_at(tab, "Lunch menu") == "1,1"

@@ -1,6 +1,7 @@
 import test_tabs { BrowserTab, css, open_blank_tab, open_tab, wait }
-import ./helpers {
-  Hand, figures, middle_of, open_touch_screen, open_wide, picked, press_all, said, sheet_at, trail,
+import ./helpers/games { press_all }
+import ./helpers/pages {
+  Hand, figures, middle_of, open_touch_screen, open_wide, picked, said, sheet_at, trail,
 }
 
 with test_tabs

@@ -1,6 +1,7 @@
 // That the page fits the screen, with a mouse and with a touch screen, whose buttons are larger.
 import test_tabs { BrowserTab, css, open_blank_tab }
-import ./helpers { open_touch_screen, open_wide, press_all }
+import ./helpers/games { files_desk_1, press_all, spoils_desk_1 }
+import ./helpers/pages { open_touch_screen, open_wide }
 
 with test_tabs
 
@@ -60,10 +61,10 @@ test "the toolbar has room for both switches, and a hushed desk fits every scree
 test "a spoiled desk and a finished one fit every screen" {
   set_time_limit(120s)
   tab = open_on_either_device("/?desk=1")
-  press_all(tab, "w up right right")
+  press_all(tab, spoils_desk_1)
   expect tab.is_visible("Take it back")
   expect_fit(tab)
-  press_all(tab, "r s right right down")
+  press_all(tab, "r s {files_desk_1}")
   expect tab.is_visible("Next desk")
   expect_fit(tab)
 }

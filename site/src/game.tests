@@ -1,12 +1,13 @@
 import test_tabs { css, open_tab }
-import ./helpers { figures, press_all, said, sheet_at }
+import ./helpers/games { press_all, spoils_desk_1 }
+import ./helpers/pages { figures, said, sheet_at }
 
 with test_tabs
 
 test "undo takes back a bite with its move, and redo makes both again" {
   tab = open_tab("/")
   expect tab.is_disabled("Undo") and tab.is_disabled("Redo") and tab.is_disabled("Restart")
-  press_all(tab, "w up right right")
+  press_all(tab, spoils_desk_1)
   tab.click("Take it back")
   expect figures(tab).starts_with("Moves 2,") and sheet_at(tab, "Lunch menu") == "1,2"
   expect tab.count(css(".staple")) == 0 and not said(tab).contains("spoiled")

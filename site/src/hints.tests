@@ -1,12 +1,10 @@
-import test_tabs { BrowserTab, becomes_true, css, open_tab, wait }
-import ./helpers { figures, press_all, said }
+import test_tabs { becomes_true, css, open_tab, wait }
+import ./helpers/games {
+  files_desk_1, loses_desk_244, press_all, spoils_desk_1, stumps_on_desk_349,
+}
+import ./helpers/pages { figures, reply_to, said }
 
 with test_tabs
-
-fn ask_and_wait(tab: BrowserTab) {
-  tab.press("h")
-  expect becomes_true(30s, () => not said(tab).starts_with("Hang on."))
-}
 
 test "a hint picks a sheet and points the way, but doesn't move it" {
   tab = open_tab("/")
@@ -18,8 +16,7 @@ test "a hint picks a sheet and points the way, but doesn't move it" {
   expect tab.texts(css(".layers [aria-pressed=true]")) == ["Budget 1"]
   tab.press("left")
   expect tab.count(css(".arrow")) == 0
-  ask_and_wait(tab)
-  expect said(tab).ends_with("There's a finish in 3 moves, which is 3 over par.")
+  expect reply_to(tab, "h").ends_with("There's a finish in 3 moves, which is 3 over par.")
 }
 
 test "doing what the hints say makes par" {
@@ -27,8 +24,8 @@ test "doing what the hints say makes par" {
   (number, par) = each((4, 9), (10, 15), (299, 9))
   tab = open_tab("/?desk={number}")
   for _ in 0..par {
-    ask_and_wait(tab)
-    direction = Direction.all.first_where(it => said(tab).contains(" {it.name}, if you must"))
+    hint = reply_to(tab, "h")
+    direction = Direction.all.first_where(it => hint.contains(" {it.name}, if you must"))
     tab.press((direction else panic("no hint")).name)
   }
 
@@ -47,13 +44,13 @@ test "a hint that's overtaken by a move is dropped" {
 test "a hint says so if the desk can no longer be finished" {
   tab = open_tab("/?desk=2")
   press_all(tab, "left s right")
-  ask_and_wait(tab)
-  expect said(tab).starts_with("It can't be finished from here.") and tab.count(css(".arrow")) == 0
+  expect reply_to(tab, "h").starts_with("It can't be finished from here.")
+  expect tab.count(css(".arrow")) == 0
 }
 
 test "asking for a hint once the game has ended does nothing" {
   tab = open_tab("/")
-  press_all(tab, each("right right down", "w up right right"))
+  press_all(tab, each(files_desk_1, spoils_desk_1))
   before = tab.screen()
   tab.press("h")
   expect tab.screen() == before and tab.count(css(".arrow")) == 0
@@ -62,7 +59,7 @@ test "asking for a hint once the game has ended does nothing" {
 test "bumping into the edge while a hint is worked out doesn't hide that the desk is hopeless" {
   set_time_limit(120s)
   tab = open_tab("/?desk=244")
-  press_all(tab, "s right s s right w right w w down down h")
+  press_all(tab, "{loses_desk_244} h")
   expect said(tab).starts_with("Hang on.")
   tab.press("down")
   expect said(tab).starts_with("That's the edge of the desk.")
@@ -73,8 +70,8 @@ test "bumping into the edge while a hint is worked out doesn't hide that the des
 // After `keys`, the answer takes several frames to find, and the picked sheet can't go `blocked`.
 table Answer | desk: Int | blocked: Str | words: Str    | keys: Str {
   route      | 14        | "right"      | "in 18 moves" | "s w"
-  hopeless   | 244       | "down"       | "I checked."  | "s right s s right w right w w down down"
-  stumped    | 349       | "right"      | "can't see"   | "s s up s left s s right w w right left w down"
+  hopeless   | 244       | "down"       | "I checked."  | loses_desk_244
+  stumped    | 349       | "right"      | "can't see"   | stumps_on_desk_349
 }
 
 test "a hint's answer is told, whatever the player tries meanwhile that changes nothing" {

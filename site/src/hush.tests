@@ -1,10 +1,11 @@
 // What a hushed stapler says, and when.
 import test_tabs { BrowserTab, becomes_true, css, open_tab, role, wait }
-import ./helpers { figures, has_bubble, offers, open_wide, picked, press_all, reply_to, said }
+import ./helpers/games { press_all, spoils_desk_1 }
+import ./helpers/pages {
+  figures, has_bubble, lost_warning, offers, open_wide, picked, reply_to, said,
+}
 
 with test_tabs
-
-const warning = "The desk can't be finished now. You did ask me to say."
 
 fn open_hushed(desk: Int) -> BrowserTab {
   tab = open_wide(desk)
@@ -65,9 +66,9 @@ test "a warning and then an answer bring the bubble out, until Go back" {
   expect is_silent(tab)
   tab.press("right")
   expect becomes_true(5s, () => has_bubble(tab))
-  expect said(tab) == warning and offers(tab) == ["What went wrong?"]
+  expect said(tab) == lost_warning and offers(tab) == ["What went wrong?"]
   tab.press("up")
-  expect has_bubble(tab) and said(tab) == warning
+  expect has_bubble(tab) and said(tab) == lost_warning
 
   answer = "Move 2, Lunch menu right, lost both par and the desk."
   expect reply_to(tab, "q") == answer
@@ -100,7 +101,7 @@ test "a refused move puts a hint's words away, as it does unhushed, and leaves i
 
 test "a spoiled report is still announced, until it's taken back" {
   tab = open_hushed(1)
-  press_all(tab, "w up right right")
+  press_all(tab, spoils_desk_1)
   expect has_bubble(tab) and offers(tab) == ["What went wrong?", "Take it back"]
   expect tab.texts(role(:alert)) == ["Report spoiled. I've stapled the Budget to the lunch menu."]
   tab.click("Take it back")

@@ -1,10 +1,15 @@
 // That a player with a touch screen can see what the stapler says, and the game that it's about.
 import random
 import test_tabs { BoundingBox, BrowserTab, becomes_true, css, wait }
-import ./helpers { figures, has_bubble, offers, open_touch_screen, press_all, said, sheet_at }
+import ./helpers/games {
+  files_desk_1, files_desk_1_over_par, loses_desk_5, press_all, spoils_desk_15,
+}
+import ./helpers/pages {
+  figures, has_bubble, lost_warning, offers, open_touch_screen, said, sheet_at,
+}
 import ./rules/catalog { level_numbered }
-import ./rules/solver { Search }
 import ./rules/grid { Direction }
+import ./rules/solver { Search }
 
 with test_tabs
 
@@ -114,10 +119,10 @@ test "a phone that's too small for the whole game still shows a hint's words" {
 table Standing | desk: Int | words: Str          | keys: Str {
   refused      | 7         | "shoved onto paper" | "right right"
   advised      | 299       | "if you must"       | "s right right w w right s s right h"
-  spoiled      | 15        | "and the Pitch and" | "s s s up down up"
-  finished     | 1         | "almost felt"       | "right right down"
-  over_par     | 1         | "The desk wasn't"   | "right left down right s up w right q"
-  answered     | 5         | "lost the desk"     | "w up left w w left w w left s up s up up down right q"
+  spoiled      | 15        | "and the Pitch and" | spoils_desk_15
+  finished     | 1         | "almost felt"       | files_desk_1
+  over_par     | 1         | "The desk wasn't"   | "{files_desk_1_over_par} q"
+  answered     | 5         | "lost the desk"     | "{loses_desk_5} up down right q"
 }
 
 fn Phone.at(standing: Standing) -> Phone {
@@ -168,7 +173,7 @@ test "a long answer and a warning each fit the bubble, so the desk stays where i
   phone.tab.tap("Warn me")
   screens = tightest + [(540, 768), (920, 560), (920, 768), (1366, 768)]
   desks = phone.desk_on(screens)
-  press_all(phone.tab, "w up left w w left w w left s up s up down down")
+  press_all(phone.tab, "{loses_desk_5} down down")
   expect becomes_true(30s, () => said(phone.tab).ends_with("You did ask me to say."))
   expect said(phone.tab).starts_with("That's the edge") and phone.desk_on(screens) == desks
   phone.tab.press("q")
@@ -307,7 +312,7 @@ test "a warning waits for a hushed drag to end, and is then in view with the who
 
   tab.finger_up()
   expect figures(tab).starts_with("Moves 2,") and sheet_at(tab, "Lunch menu") == "0,0"
-  expect has_bubble(tab) and said(tab) == "The desk can't be finished now. You did ask me to say."
+  expect has_bubble(tab) and said(tab) == lost_warning
   phone.expect_whole_game()
 }
 

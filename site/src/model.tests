@@ -1,8 +1,8 @@
 // Plays the same games on the page and on a plain model, and compares all that the page shows after
 // every key. The model moves by Desk.after, which is proved, and works out the rest by itself.
 import random { Rng }
-import test_tabs { BoundingBox, BrowserTab, css, open_blank_tab, role }
-import ./helpers { choose, figures, open_wide, said, trail }
+import test_tabs { BoundingBox, BrowserTab, css, role }
+import ./helpers/pages { choose, figures, open_wide, said, trail }
 import ./rules/catalog { DeskNumber, level_numbered }
 import ./rules/desk { Desk, Outcome }
 import ./rules/grid { Area, Direction }

@@ -1,5 +1,6 @@
 import test_tabs { css, open_tab }
-import ./helpers { figures, press_all }
+import ./helpers/games { files_desk_1, files_desk_500, press_all, spoils_desk_1 }
+import ./helpers/pages { figures }
 
 with test_tabs
 
@@ -8,7 +9,7 @@ test "the best score only gets better, and outlasts a reload" {
   press_all(tab, "right left right left right left right right down")
   expect figures(tab) == "Moves 9, Par 3, Best 9, Bite in –"
   expect tab.attribute(css(".speech .stars"), "aria-label") == "1 of 3 stars"
-  press_all(tab, "r right right down")
+  press_all(tab, "r {files_desk_1}")
   expect tab.count(css(".speech .earned")) == 3
   press_all(tab, "r right left down up right right left right down")
   expect figures(tab).starts_with("Moves 9, Par 3, Best 3,")
@@ -18,13 +19,13 @@ test "the best score only gets better, and outlasts a reload" {
 
 test "a spoiled desk scores nothing, and doesn't lead on" {
   tab = open_tab("/")
-  press_all(tab, "w up right right n")
+  press_all(tab, "{spoils_desk_1} n")
   expect figures(tab) == "Moves 3, Par 3, Best –, Bite in –" and tab.address() == "/?desk=1"
 }
 
 test "the next desk starts afresh, and Back returns to the one before" {
   tab = open_tab("/")
-  press_all(tab, "right right down")
+  press_all(tab, files_desk_1)
   tab.click("Next desk")
   expect tab.address() == "/?desk=2" and tab.title() == "Out to lunch · The Bored Stapler"
   expect figures(tab) == "Moves 0, Par 6, Best –, Bite in 3" and tab.is_disabled("Undo")
@@ -35,7 +36,7 @@ test "the next desk starts afresh, and Back returns to the one before" {
 test "a visit begins at the first desk that isn't finished, unless its address names one" {
   set_time_limit(120s)
   first = open_tab("/")
-  press_all(first, "right right down")
+  press_all(first, files_desk_1)
   tab = open_tab(each("/", "/?desk=0", "/?desk=-4", "/?desk=501", "/?desk=lunch"))
   expect tab.address() == "/?desk=2"
   tab.visit("/?desk=7")
@@ -48,7 +49,7 @@ test "saved scores that can't be read don't stop the game" {
   tab = open_tab("/")
   tab.store(:local, "best-scores", "[oops")
   tab.reload()
-  press_all(tab, "right right down")
+  press_all(tab, files_desk_1)
   expect figures(tab).starts_with("Moves 3, Par 3, Best 3,")
 }
 
@@ -63,10 +64,7 @@ test "two tabs that play at the same time keep each other's scores" {
 
 test "the last desk is scored under its own number, and leads nowhere" {
   tab = open_tab("/?desk=500")
-  press_all(
-    tab,
-    "left left w w right w w left left up s s left w right right w w right left left n",
-  )
+  press_all(tab, "{files_desk_500} n")
   expect figures(tab) == "Moves 12, Par 12, Best 12, Bite in –"
   expect tab.stored(:local, "best-scores") == `{"best":[[500,12]]}`
   expect tab.address() == "/?desk=500" and not tab.is_visible("Next desk")

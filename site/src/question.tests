@@ -1,5 +1,9 @@
 import test_tabs { BrowserTab, becomes_true, css, role, wait }
-import ./helpers { choose, figures, offers, open_wide, press_all, reply_to, said, slide_all, trail }
+import ./helpers/games {
+  files_desk_1, files_desk_1_over_par, loses_desk_2, loses_desk_5_by_name, press_all, slide_all,
+  stumps_on_desk_349,
+}
+import ./helpers/pages { choose, edge_excuse, figures, offers, open_wide, reply_to, said }
 
 with test_tabs
 
@@ -10,7 +14,7 @@ fn moves(tab: BrowserTab) -> Text { tab.texts(css(".figures dd"))[0] }
 test "nothing went wrong in a game that can still make par, or that did" {
   set_time_limit(120s)
   tab = open_wide(1)
-  press_all(tab, each("up", "right left down right z z z right r z", "right right down"))
+  press_all(tab, each("up", "right left down right z z z right r z", files_desk_1))
   expect not offers(tab).has("What went wrong?")
   tab.click("What went wrong?")
   expect becomes_true(5s, () => said(tab).contains("Nothing went wrong."))
@@ -20,8 +24,7 @@ test "nothing went wrong in a game that can still make par, or that did" {
 test "a spoiled report is traced to the moves that lost par and the desk, and Go back mends each" {
   set_time_limit(120s)
   tab = open_wide(5)
-  slide_all(tab, "Minutes 2 up, Minutes 2 left, Budget 1 left")
-  slide_all(tab, "Minutes 2 left, Minutes 1 up, Budget 1 up")
+  slide_all(tab, loses_desk_5_by_name)
   slide_all(tab, "Budget 1 up, Budget 1 down, Budget 1 right")
   expect offers(tab) == ["What went wrong?", "Take it back"]
   before = (tab.attribute(css(".board"), "aria-label"), figures(tab), tab.texts(role(:alert)))
@@ -48,7 +51,7 @@ test "a spoiled report is traced to the moves that lost par and the desk, and Go
 test "a finish over par is traced to the wasted move, and going back costs nothing" {
   set_time_limit(120s)
   tab = open_wide(1)
-  press_all(tab, "right left down right s up w right")
+  press_all(tab, files_desk_1_over_par)
   expect offers(tab) == ["What went wrong?", "Next desk"]
   expect reply_to(tab, "q") == "All filed. Move 2, Budget 1 left, lost par. The desk wasn't lost."
   tab.click("Go back")
@@ -57,12 +60,10 @@ test "a finish over par is traced to the wasted move, and going back costs nothi
   expect tab.count(css(".speech .earned")) == 3
 }
 
-const wandering_on_349 = "s s up s left s s right w w right left w down"
-
 test "where a search gives up it can't tell, and Go back leads to where a hint works" {
   set_time_limit(300s)
   tab = open_wide(349)
-  press_all(tab, wandering_on_349)
+  press_all(tab, stumps_on_desk_349)
   expect reply_to(tab, "h").starts_with("I can't see a way") and offers(tab) == ["What went wrong?"]
   expect reply_to(tab, "q")
     == "Move 2, Minutes 2 left, lost par. I can't tell whether the desk is lost."
@@ -74,7 +75,7 @@ test "where a search gives up it can't tell, and Go back leads to where a hint w
 test "no answer comes if the game goes on while the stapler is thinking" {
   set_time_limit(300s)
   tab = open_wide(349)
-  press_all(tab, "{wandering_on_349} q")
+  press_all(tab, "{stumps_on_desk_349} q")
   wait(500ms)
   expect said(tab) == "Hang on. I'm thinking back over it."
   press_all(tab, each("z", "z y", "up", "r"))
@@ -87,7 +88,7 @@ const both = "Move 2, Lunch menu right, lost both par and the desk."
 
 fn open_with_an_answer() -> BrowserTab {
   tab = open_wide(2)
-  press_all(tab, "left right")
+  press_all(tab, loses_desk_2)
   expect reply_to(tab, "q") == both and blamed(tab).size == 1
   tab
 }
@@ -119,7 +120,7 @@ test "the answer outlasts all that leaves the position as it is" {
   choose(tab, 2)
   expect said(tab) == both
   tab.press("up")
-  expect said(tab) == "That's the edge of the desk. It doesn't count as a move. {both}"
+  expect said(tab) == "{edge_excuse} {both}"
   expect reply_to(tab, "h").starts_with("It can't be finished") and blamed(tab).size == 1
   tab.click(css(".speech .ask"))
   expect said(tab) == both and offers(tab) == ["Go back"]

@@ -1,8 +1,8 @@
 // That what a player asks for is seen along with the desk, wherever the page was scrolled.
 import test_tabs { BrowserTab, becomes_true, css, wait }
-import ./helpers {
-  Hand, middle_of, offers, open_touch_screen, press_all, reply_to, said, scroll_to_bottom,
-  slide_all,
+import ./helpers/games { loses_desk_2, press_all, slide_all }
+import ./helpers/pages {
+  Hand, await_reply, middle_of, offers, open_touch_screen, reply_to, said, scroll_to_bottom,
 }
 
 with test_tabs
@@ -14,10 +14,6 @@ fn expect_bubble_and_desk(tab: BrowserTab, height: Int) {
   (bubble, desk) = (tab.bounding_box(css(".speech")), tab.bounding_box(board))
   expect 0.0 <= bubble.y and bubble.y + bubble.height <= desk.y
   expect desk.y + desk.height <= F64(height)
-}
-
-fn await_reply(tab: BrowserTab) {
-  expect becomes_true(60s, () => not said(tab).contains("Hang on."))
 }
 
 test "a hint and an answer are seen with the whole desk, on a phone that was scrolled down" {
@@ -48,14 +44,14 @@ test "however it's asked for and wherever the page was, a reply is seen with the
   tab = open_touch_screen(360, 640, 2)
   if each(true, false) { tab.tap("Hush") }
   tab.tap("Warn me")
-  press_all(tab, "left right")
+  press_all(tab, loses_desk_2)
   for (width, height) in screens {
     tab.resize(width, height)
 
     // The second Q is for an answer that's already in the bubble.
     for (distance, key) in [(-2000.0, "h"), (2000.0, "h"), (70.0, "q"), (2000.0, "q")] {
       tab.scroll_by(css("aside"), 0.0, distance)
-      _ = reply_to(tab, key)
+      reply_to(tab, key)
       expect_bubble_and_desk(tab, height)
     }
 
@@ -89,7 +85,7 @@ test "a reply doesn't scroll the page until the sheet is let go, and then only i
       scroll_to_bottom(tab)
       desk = tab.bounding_box(board)
       hand.press(tab, middle_of(tab, 6, 5))
-      _ = reply_to(tab, key)
+      reply_to(tab, key)
       wait(200ms)
       expect tab.bounding_box(board) == desk
       if is_dropped { tab.press("r") }
@@ -121,7 +117,7 @@ test "words that weren't asked for leave the page where it is" {
 
   // An answer only has the page scrolled when it's given, and not for as long as it stands.
   tab.press("z")
-  _ = reply_to(tab, "q")
+  reply_to(tab, "q")
   expect_no_scroll(tab, "up s w b b", "Move 2")
 }
 

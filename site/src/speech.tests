@@ -1,5 +1,6 @@
 import test_tabs { css, open_tab, role }
-import ./helpers { picked, press_all, said, sheet_at, slide_all }
+import ./helpers/games { files_desk_1, press_all, slide_all, spoils_desk_15 }
+import ./helpers/pages { picked, said, sheet_at }
 
 with test_tabs
 
@@ -16,13 +17,13 @@ test "a spoiled report is announced by the bite that spoils it, and the game sto
 
 test "a finish is measured against par" {
   tab = open_tab("/")
-  press_all(tab, "right right down")
+  press_all(tab, files_desk_1)
   expect said(tab) == "All filed. 3 moves, and it can't be done in fewer. I almost felt something."
   expect tab.texts(css(".stamp")) == ["FILED"]
   tab.reload()
   press_all(tab, "right left right")
   expect said(tab) == "Chomp. One sheet, now firmly attached to itself."
-  press_all(tab, "right right down")
+  press_all(tab, files_desk_1)
   expect said(tab) == "All filed. 6 moves. It can be done in 3, not that I'm counting."
 }
 
@@ -52,7 +53,7 @@ test "a report that still has a loose sheet isn't called whole" {
 
 test "the alert names every set that one bite has mixed" {
   tab = open_tab("/?desk=15")
-  press_all(tab, "s s s up down up")
+  press_all(tab, spoils_desk_15)
   expect said(tab)
     == "Report spoiled. I've stapled the Budget to the Minutes and the Pitch and the lunch menu."
 }

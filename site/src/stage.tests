@@ -1,8 +1,9 @@
 // That the desk holds still under a drag, and for no longer.
-import test_tabs { BoundingBox, BrowserTab, css, role, wait }
-import ./helpers {
-  Hand, figures, has_bubble, middle_of, open_touch_screen, open_wide, press_all, said,
-  scroll_to_bottom, sheet_at, slide_all,
+import test_tabs { BrowserTab, css, role, wait }
+import ./helpers/games { files_desk_1, press_all, slide_all }
+import ./helpers/pages {
+  Hand, figures, has_bubble, middle_of, open_touch_screen, open_wide, said, scroll_to_bottom,
+  sheet_at,
 }
 
 with test_tabs
@@ -87,7 +88,7 @@ test "however a drag ends, the bubble is free to come out" {
     :canceled => tab.fire_event(board, "pointercancel")
     :unheard => tab.fire_event(board, "pointermove")
     :taken_away => tab.fire_event(board, "lostpointercapture")
-    :next_desk => press_all(tab, "right right down n")
+    :next_desk => press_all(tab, "{files_desk_1} n")
   }
 
   tab.press("h")

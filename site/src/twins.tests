@@ -1,7 +1,7 @@
 // Plays the same games on two phones, of which only one is ever hushed, and compares them.
 import random { Rng }
-import test_tabs { BrowserTab, becomes_true, css, wait }
-import ./helpers { figures, has_bubble, offers, open_touch_screen, picked, said }
+import test_tabs { BrowserTab, css, wait }
+import ./helpers/pages { await_reply, figures, has_bubble, offers, open_touch_screen, picked, said }
 import ./picture/scale { picture_width, side_margin, top_margin, unit }
 import ./rules/catalog { level_numbered }
 import ./rules/desk { Surface }
@@ -81,7 +81,7 @@ test "Hush changes nothing in a drawn game, and takes only the chatter out of wh
   for step in steps {
     for tab in [usual, hushed] { take_step(tab, surface, step) }
     wait(500ms)
-    expect becomes_true(30s, () => [usual, hushed].all(tab => not said(tab).contains("Hang on.")))
+    for tab in [usual, hushed] { await_reply(tab) }
     if rng.below(3) == 0 {
       hushed.press("b")
       expect has_bubble(hushed) and said(hushed) == said(usual)

@@ -1,22 +1,23 @@
 import random { Rng }
 import sim { always }
-import test_tabs { BrowserTab, becomes_true, css, role, wait }
+import test_tabs { BrowserTab, becomes_true, css, wait }
+import ./helpers/games {
+  loses_desk_2, loses_desk_244, loses_desk_5_by_name, parse_moves, pick, press_all, slide_all,
+}
+import ./helpers/pages {
+  choose, edge_excuse, figures, has_bubble, lost_warning, offers, open_touch_screen, open_wide,
+  picked, reply_to, said, sheet_at,
+}
 import ./rules/brute_force { has_finish_within }
 import ./rules/catalog { level_numbered }
 import ./rules/desk { Desk }
 import ./rules/grid { Direction }
 import ./rules/history { History }
 import ./words { sheet_name }
-import ./helpers {
-  choose, picked, figures, has_bubble, offers, open_touch_screen, open_wide, press_all, reply_to,
-  said, sheet_at, slide_all,
-}
 
 with test_tabs
 
-const warning = "The desk can't be finished now. You did ask me to say."
-
-fn is_warned(tab: BrowserTab) -> Bool { becomes_true(2s, () => said(tab).ends_with(warning)) }
+fn is_warned(tab: BrowserTab) -> Bool { becomes_true(2s, () => said(tab).ends_with(lost_warning)) }
 
 fn open_with_warnings(desk: Int) -> BrowserTab {
   tab = open_wide(desk)
@@ -27,7 +28,7 @@ fn open_with_warnings(desk: Int) -> BrowserTab {
 test "the switch starts off and is kept, and then a lost desk is told unasked" {
   set_time_limit(120s)
   tab = open_wide(2)
-  press_all(tab, "left right")
+  press_all(tab, loses_desk_2)
   expect not tab.is_checked("Warn me") and not is_warned(tab)
   tab.click("Warn me")
   tab.reload()
@@ -36,7 +37,7 @@ test "the switch starts off and is kept, and then a lost desk is told unasked" {
   expect not is_warned(tab) and offers(tab) == []
   tab.press("right")
   expect is_warned(tab) and offers(tab) == ["What went wrong?"]
-  expect tab.texts(css(".layers [aria-pressed=true] .name")) == ["Lunch menu"]
+  expect picked(tab) == ["Lunch menu"]
   expect reply_to(tab, "q") == "Move 2, Lunch menu right, lost both par and the desk."
   tab.press("left")
   expect said(tab) == "Report spoiled. I've stapled the Budget to the lunch menu."
@@ -47,15 +48,14 @@ test "the switch starts off and is kept, and then a lost desk is told unasked" {
 test "losing par brings no warning, and a bite that loses the desk does" {
   set_time_limit(120s)
   tab = open_with_warnings(5)
-  for move in [
-    "Minutes 2 up", "Minutes 2 left", "Budget 1 left", "Minutes 2 left", "Minutes 1 up",
-  ] {
+  moves = loses_desk_5_by_name.split_text(", ")
+  for move in moves[..5] {
     slide_all(tab, move)
     before = said(tab)
     expect not is_warned(tab) and said(tab) == before
   }
 
-  slide_all(tab, "Budget 1 up")
+  slide_all(tab, moves[5])
   expect is_warned(tab)
 }
 
@@ -65,9 +65,9 @@ test "a warning stands through more moves and refusals, until the desk is saved 
   press_all(tab, "w left")
   expect is_warned(tab)
   tab.press("right")
-  expect figures(tab).starts_with("Moves 2,") and said(tab) == warning
+  expect figures(tab).starts_with("Moves 2,") and said(tab) == lost_warning
   tab.press("up")
-  expect said(tab) == "That's the edge of the desk. It doesn't count as a move. {warning}"
+  expect said(tab) == "{edge_excuse} {lost_warning}"
   if each(false, true) { press_all(tab, "z z") } else { tab.click("Warn me") }
   expect not is_warned(tab) and offers(tab) == []
 }
@@ -86,12 +86,12 @@ test "a warning doesn't end a drag, or move the desk under it" {
 test "a check that's overtaken by a restart brings no warning" {
   set_time_limit(120s)
   tab = open_with_warnings(244)
-  press_all(tab, "s right s s right w right w w down down")
-  expect not said(tab).ends_with(warning)
+  press_all(tab, loses_desk_244)
+  expect not said(tab).ends_with(lost_warning)
   tab.press("r")
-  expect not becomes_true(10s, () => said(tab).ends_with(warning))
+  expect not becomes_true(10s, () => said(tab).ends_with(lost_warning))
   tab.press("z")
-  expect becomes_true(30s, () => said(tab).ends_with(warning))
+  expect becomes_true(30s, () => said(tab).ends_with(lost_warning))
 }
 
 test "a warning is back once a refusal has put a hint's words away" {
@@ -99,13 +99,15 @@ test "a warning is back once a refusal has put a hint's words away" {
   tab = open_with_warnings(2)
   is_hushed = each(true, false)
   if is_hushed { tab.click("Hush") }
-  press_all(tab, "left right")
+  press_all(tab, loses_desk_2)
   expect is_warned(tab) and reply_to(tab, "h").starts_with("It can't be finished from here.")
   tab.press("up")
-  excuse = if is_hushed { "" } else { "That's the edge of the desk. It doesn't count as a move. " }
-  expect has_bubble(tab) and said(tab) == excuse + warning and offers(tab) == ["What went wrong?"]
+  excuse = if is_hushed { "" } else { "{edge_excuse} " }
+  expect has_bubble(tab)
+    and said(tab) == excuse + lost_warning
+    and offers(tab) == ["What went wrong?"]
   tab.press("z")
-  expect not said(tab).ends_with(warning) and not is_warned(tab)
+  expect not said(tab).ends_with(lost_warning) and not is_warned(tab)
 }
 
 test "a warning doesn't blink on the way between two positions that were warned of" {
@@ -118,7 +120,7 @@ test "a warning doesn't blink on the way between two positions that were warned 
   desk = tab.bounding_box(css(".board"))
   for label in ["Undo", "Redo", "Undo"] {
     always(
-      () => said(tab) == warning and tab.bounding_box(css(".board")) == desk,
+      () => said(tab) == lost_warning and tab.bounding_box(css(".board")) == desk,
       () => {
         tab.tap(label)
         wait(500ms)
@@ -141,11 +143,7 @@ const steps: List<Step> = [
 // A drawn game soon wanders off or is spoiled, so each round begins again and loses the desk.
 fn draw_rounds(edit rng: Rng, opening: Str) -> List<Step> {
   var losing: List<Step> = [:restart_desk]
-  for move in opening.split(',') {
-    (name, some(way)) = move.trim().cut_last(' ') else panic("{move} isn't a move")
-    losing.extend([:pick(name), :slide(Direction.from_name(way) else panic("{way} isn't a way"))])
-  }
-
+  for (name, direction) in parse_moves(opening) { losing.extend([:pick(name), :slide(direction)]) }
   List.filled(8, losing).flat_map(it => it + List.filled_by(14, _ => steps[rng.below(steps.size)]))
 }
 
@@ -164,7 +162,7 @@ fn Step.take_in(self, edit history: History, start: Desk, held: Int, entry: Int)
 fn Step.take_on(self, tab: BrowserTab, entry: Int) {
   match self {
     :slide(direction) => tab.press(direction.name)
-    :pick(name) => tab.click(css(".layers button", showing: name))
+    :pick(name) => pick(tab, name)
     :undo => tab.press("z")
     :redo => tab.press("y")
     :restart_desk => tab.press("r")
@@ -178,11 +176,7 @@ test "in a drawn game, a position that was warned of is lost, and is never again
   set_time_limit(300s)
   (number, is_hushed, opening) = each(
     (15, true, "Lunch menu left, Lunch menu left"),
-    (
-      5,
-      false,
-      "Minutes 2 up, Minutes 2 left, Budget 1 left, Minutes 2 left, Minutes 1 up, Budget 1 up, Budget 1 up, Budget 1 down",
-    ),
+    (5, false, "{loses_desk_5_by_name}, Budget 1 up, Budget 1 down"),
   )
   (tab, start) = (open_with_warnings(number), level_numbered(number).start)
   if is_hushed { tab.click("Hush") }
@@ -212,12 +206,12 @@ test "in a drawn game, a position that was warned of is lost, and is never again
       is_answer = words.contains(" lost ") or words.contains("thinking back")
       expect has_bubble(tab) and (is_hint or words.contains("my job")) == has_hint
       if not has_hint {
-        expect if has_answer { is_answer } else { words.ends_with(warning) }
+        expect if has_answer { is_answer } else { words.ends_with(lost_warning) }
       }
     }
 
     wait(200ms)
-    if said(tab).ends_with(warning) and not warned.has(desk) {
+    if said(tab).ends_with(lost_warning) and not warned.has(desk) {
       expect not has_finish_within(desk, 1000)
       warned.push(desk)
     }

@@ -1,5 +1,6 @@
 import test_tabs { css, open_tab }
-import ../helpers { figures, press_all }
+import ../helpers/games { files_desk_1_over_par, press_all }
+import ../helpers/pages { figures }
 
 with test_tabs
 
@@ -16,7 +17,7 @@ test "the help lists the keys, and the game doesn't hear them until it's closed"
 
 test "the help shows each kind of staple as the desk does, and says which is which" {
   tab = open_tab("/")
-  press_all(tab, "right left down right s up w right")
+  press_all(tab, files_desk_1_over_par)
   tab.click("How to play")
   (straight, crumpled) = (".joining .wire", ".crumpled")
   expect tab.texts(css(".sample:has({straight})"))

@@ -1,6 +1,7 @@
 import random
 import test_tabs { BrowserTab, css, open_blank_tab, open_tab }
-import ../helpers { figures, press_all, said }
+import ../helpers/games { files_desk_500, press_all }
+import ../helpers/pages { figures, said }
 import ../rules/catalog { par_of }
 
 with test_tabs
@@ -69,7 +70,7 @@ test "the list opens at the page that has the open desk" {
 
 test "finishing an overtime desk shows in the list at once" {
   tab = open_tab("/?desk=500")
-  press_all(tab, "left left w w right w w left left up s s left w right right w w right left left")
+  press_all(tab, files_desk_500)
   tab.click("Desks")
   expect tab.count(css("{link_to(500)} .earned")) == 3
   expect tab.texts(css(".total")) == ["0 of 45 stars", "3 of 1455 stars"]

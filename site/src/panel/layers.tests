@@ -1,5 +1,6 @@
 import test_tabs { css, open_tab }
-import ../helpers { figures, press_all, sheet_at }
+import ../helpers/games { files_desk_1, press_all }
+import ../helpers/pages { figures, sheet_at }
 
 with test_tabs
 
@@ -7,7 +8,7 @@ test "the pile is listed from the top, and says what's in the jaws and what's st
   tab = open_tab("/")
   expect tab.texts(css(".layers li")) == ["Budget 1", "Budget 2 in the jaws", "Lunch menu"]
   expect tab.texts(css(".reports li")) == ["Budget: 2 pieces"]
-  press_all(tab, "right right down")
+  press_all(tab, files_desk_1)
   expect tab.texts(css(".layers li"))
     == ["Budget 1 stapled in the jaws", "Budget 2 stapled in the jaws", "Lunch menu"]
   expect tab.texts(css(".reports li")) == ["Budget: done"]

@@ -1,7 +1,6 @@
 import test_tabs { BrowserTab, becomes_true, css, open_tab }
-import ../helpers {
-  choose, figures, open_touch_screen, open_wide, press_all, reply_to, sheet_at, trail,
-}
+import ../helpers/games { press_all, spoils_desk_15 }
+import ../helpers/pages { choose, figures, open_touch_screen, open_wide, reply_to, sheet_at, trail }
 
 with test_tabs
 
@@ -41,7 +40,7 @@ test "the trail lists the moves that weren't refused, and choosing one goes back
 
 test "a bite names every sheet in the jaws, or says that there were none" {
   tab = open_wide(15)
-  press_all(tab, "s s s up down up")
+  press_all(tab, spoils_desk_15)
   expect trail(tab)[3] == "3. Budget 2 up Bit Minutes 1, Budget 1, Pitch 1 and Lunch menu."
   tab.visit("/?desk=1")
   press_all(tab, "right s right w left")

@@ -1,5 +1,6 @@
 import test_tabs { BrowserTab, css, open_blank_tab, open_tab }
-import ../helpers { drawn_at, figures, press_all, said, sheet_at, slide_all }
+import ../helpers/games { press_all, slide_all }
+import ../helpers/pages { drawn_at, figures, said, sheet_at }
 
 with test_tabs
 

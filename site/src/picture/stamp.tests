@@ -1,5 +1,5 @@
 import test_tabs { BrowserTab, css, open_blank_tab, wait }
-import ../helpers { press_all }
+import ../helpers/games { files_desk_1_over_par, press_all, spoils_desk_15 }
 
 with test_tabs
 
@@ -12,8 +12,8 @@ fn is_off_the_paper(tab: BrowserTab) -> Bool {
 }
 
 table Ending | desk: Int | word: Str | keys: Str {
-  filed      | 1         | "FILED"   | "right left down right s up w right"
-  spoiled    | 15        | "SPOILED" | "s s s up down up"
+  filed      | 1         | "FILED"   | files_desk_1_over_par
+  spoiled    | 15        | "SPOILED" | spoils_desk_15
 }
 
 test "two seconds after a game ends, the stamp hides no paper" {

@@ -3,6 +3,7 @@ import ./catalog { level_numbered }
 import ./desk { Surface }
 import ./grid { Area, Direction, Square }
 import ./pile { Topic }
+import ../helpers/games { loses_desk_5_by_name, parse_moves }
 import ../words { sheet_name }
 
 fn verdict_on(trail: Trail, par: Int, patience: Int = 50_000, effort: Int = 200) -> Verdict {
@@ -12,27 +13,19 @@ fn verdict_on(trail: Trail, par: Int, patience: Int = 50_000, effort: Int = 200)
   }
 }
 
-// `moves` is as in "Budget 1 up, Lunch menu left".
 fn played(number: Int, moves: Str) -> Trail {
   start = level_numbered(number).start
   var trail = Trail(start)
-  for move in moves.split_text(", ") {
-    (name, some(direction)) = move.cut_last(' ') else panic("{move} isn't a move")
-    sheet = List.filled_by(start.sheets.size, i => sheet_name(start, i)).find(name)
-    trail.slide(
-      sheet else panic("{name}"),
-      Direction.from_name(direction) else panic("{direction}"),
-    )
+  names = List.filled_by(start.sheets.size, i => sheet_name(start, i))
+  for (name, direction) in parse_moves(moves) {
+    trail.slide(names.find(name) else panic("there's no {name}"), direction)
   }
 
   trail
 }
 
 test "only the moves up to the present position are judged" {
-  var trail = played(
-    5,
-    "Minutes 2 up, Minutes 2 left, Budget 1 left, Minutes 2 left, Minutes 1 up, Budget 1 up, Budget 1 up, Budget 1 down, Budget 1 right",
-  )
+  var trail = played(5, "{loses_desk_5_by_name}, Budget 1 up, Budget 1 down, Budget 1 right")
   expect verdict_on(trail, 9)
     == Verdict { par: :lost_by(5), desk: :lost_by(6), way_back: :entry(5) }
   trail.go_to(5)

@@ -1,9 +1,5 @@
+// Opens the page, and reads back what it shows.
 import test_tabs { BrowserTab, becomes_true, css, open_blank_tab }
-
-// Presses each of the keys, which are separated by spaces.
-pub fn press_all(tab: BrowserTab, keys: Str) {
-  for key in keys.split(' ') { tab.press(key) }
-}
 
 // Where the picture puts the element that a selector finds, as "x,y" in squares.
 pub fn drawn_at(tab: BrowserTab, selector: Str, text: Str = "") -> Text {
@@ -18,6 +14,23 @@ pub fn sheet_at(tab: BrowserTab, name: Str) -> Text { drawn_at(tab, ".sheet", te
 
 // All that's in the stapler's speech bubble.
 pub fn said(tab: BrowserTab) -> Text { tab.texts(css(".speech p")).join("") }
+
+pub const edge_excuse = "That's the edge of the desk. It doesn't count as a move."
+pub const lost_warning = "The desk can't be finished now. You did ask me to say."
+
+// Returns what the stapler says once it has finished thinking.
+pub fn await_reply(tab: BrowserTab) -> ignorable Text {
+  expect becomes_true(30s, () => not said(tab).contains("Hang on."))
+  said(tab)
+}
+
+// `key` is H for a hint, or Q for what went wrong.
+pub fn reply_to(tab: BrowserTab, key: Str) -> ignorable Text {
+  tab.press(key)
+  await_reply(tab)
+}
+
+pub fn offers(tab: BrowserTab) -> List<Text> { tab.texts(css(".speech button")) }
 
 pub fn has_bubble(tab: BrowserTab) -> Bool { tab.is_visible(css(".speech")) }
 
@@ -50,24 +63,6 @@ pub fn trail(tab: BrowserTab) -> List<Text> { tab.texts(css(".trail li")) }
 
 // Clicks a move in the trail, by its number. "Start" is 0.
 pub fn choose(tab: BrowserTab, move: Int) { tab.click(css("#entry-{move}")) }
-
-// `moves` is as in "Budget 1 up, Lunch menu left".
-pub fn slide_all(tab: BrowserTab, moves: Str) {
-  for move in moves.split(',') {
-    (name, some(direction)) = move.trim().cut_last(' ') else panic("{move} isn't a move")
-    tab.click(css(".layers button", showing: name))
-    tab.press(direction)
-  }
-}
-
-// Asks what went wrong, or for a hint, and returns what the stapler says once it has thought.
-pub fn reply_to(tab: BrowserTab, key: Str) -> Text {
-  tab.press(key)
-  expect becomes_true(60s, () => not said(tab).contains("Hang on."))
-  said(tab)
-}
-
-pub fn offers(tab: BrowserTab) -> List<Text> { tab.texts(css(".speech button")) }
 
 // Where the middle of a square is in the window. Columns and rows count from 1.
 pub fn middle_of(tab: BrowserTab, column: Int, row: Int) -> (F64, F64) {
