@@ -1,65 +1,56 @@
 import test_tabs { BrowserTab, css, open_blank_tab, open_tab, wait }
 import ./helpers/games { press_all }
-import ./helpers/pages {
-  Hand, figures, middle_of, open_touch_screen, open_wide, picked, said, sheet_at, trail,
-}
+import ./helpers/hands { Hand }
+import ./helpers/pages { figures, open_touch_screen, open_wide, picked, said, sheet_at, trail }
 
 with test_tabs
 
-// x and y are in squares.
-fn point(tab: BrowserTab, x: F64, y: F64) { tab.point_at(css(".board"), x * 100.0, y * 100.0) }
-
-fn press_at(tab: BrowserTab, x: F64, y: F64) {
-  point(tab, x, y)
-  tab.pointer_down()
-}
-
 test "a drag makes a move for each square, and none once it's let go" {
   tab = open_tab("/")
-  press_at(tab, 0.5, 0.5)
-  point(tab, 2.5, 0.7)
+  drag = Hand.mouse.press(tab, 1, 1)
+  drag.move_to(3, 1.2)
   expect sheet_at(tab, "Budget 1") == "2,0" and figures(tab).starts_with("Moves 2,")
-  tab.pointer_up()
-  point(tab, 2.5, 1.7)
+  drag.lift()
+  drag.move_to(3, 2.2)
   expect figures(tab).starts_with("Moves 2,")
 }
 
 test "a sheet follows a drag down, and back up" {
   tab = open_tab("/")
-  press_at(tab, 0.5, 0.5)
-  point(tab, 0.5, 1.5)
+  drag = Hand.mouse.press(tab, 1, 1)
+  drag.move_to(1, 2)
   expect sheet_at(tab, "Budget 1") == "0,1"
-  point(tab, 0.5, 0.5)
+  drag.move_to(1, 1)
   expect sheet_at(tab, "Budget 1") == "0,0" and figures(tab).starts_with("Moves 2,")
 }
 
 test "a shaky hand spends no moves" {
   tab = open_tab("/")
-  press_at(tab, 0.9, 0.9)
-  for x in [1.1, 0.8, 1.4, 1.6, 1.4, 1.6, 1.4] { point(tab, x, 0.9) }
+  drag = Hand.mouse.press(tab, 1.4, 1.4)
+  for column in [1.6, 1.3, 1.9, 2.1, 1.9, 2.1, 1.9] { drag.move_to(column, 1.4) }
   expect sheet_at(tab, "Budget 1") == "1,0" and figures(tab).starts_with("Moves 1,")
 }
 
 test "a sheet that's dragged against the edge slides along it" {
   tab = open_tab("/")
-  press_at(tab, 1.5, 1.9)
-  point(tab, 2.3, 0.1)
+  drag = Hand.mouse.press(tab, 2, 2.4)
+  drag.move_to(2.8, 0.6)
   expect sheet_at(tab, "Budget 1") == "1,0" and figures(tab).starts_with("Moves 1,")
   expect said(tab).starts_with("That's the edge of the desk.")
 }
 
 test "dragging the bare desk moves nothing" {
   tab = open_tab("/")
-  press_at(tab, 2.5, 0.5)
-  point(tab, 4.5, 0.5)
+  drag = Hand.mouse.press(tab, 3, 1)
+  drag.move_to(5, 1)
   expect figures(tab).starts_with("Moves 0,")
 }
 
 test "a key that's pressed during a drag ends it" {
   tab = open_tab("/")
-  press_at(tab, 0.5, 0.5)
+  drag = Hand.mouse.press(tab, 1, 1)
   tab.press("s")
-  point(tab, 1.5, 0.5)
+  drag.move_to(2, 1)
   expect figures(tab).starts_with("Moves 0,")
 }
 
@@ -67,20 +58,17 @@ test "a drag takes the top sheet, unless one under it was picked from the list" 
   tab = open_tab("/")
   tab.click("Lunch menu")
   press_all(tab, "right")
-  press_at(tab, 3.5, 3.5)
-  point(tab, 2.5, 3.5)
-  tab.pointer_up()
+  drag = Hand.mouse.press(tab, 4, 4)
+  drag.move_to(3, 4)
+  drag.lift()
   expect sheet_at(tab, "Lunch menu") == "0,3" and sheet_at(tab, "Budget 2") == "3,2"
 
   tab.press("right")
-  press_at(tab, 3.5, 3.5)
-  tab.pointer_up()
+  Hand.mouse.press(tab, 4, 4).lift()
   expect picked(tab) == ["Budget 2"]
-  press_at(tab, 1.5, 3.5)
-  tab.pointer_up()
+  Hand.mouse.press(tab, 2, 4).lift()
   expect picked(tab) == ["Lunch menu"]
-  press_at(tab, 3.5, 3.5)
-  point(tab, 4.5, 3.5)
+  Hand.mouse.press(tab, 4, 4).move_to(5, 4)
   expect sheet_at(tab, "Budget 2") == "4,2" and sheet_at(tab, "Lunch menu") == "1,3"
 }
 
@@ -88,25 +76,23 @@ test "a finger drags, until the browser cancels the touch" {
   tab = open_blank_tab()
   tab.add_touch_screen()
   tab.visit("/")
-  tab.finger_down(css(".board"), 50, 50)
-  tab.finger_move(css(".board"), 150, 50)
+  Hand.finger.press(tab, 1, 1).move_to(2, 1)
   tab.cancel_touch()
-  point(tab, 2.5, 0.5)
+  Hand.mouse.hover(tab).move_to(3, 1)
   expect sheet_at(tab, "Budget 1") == "1,0"
 }
 
 test "a drag stops at a bite that joins sheets, and the next one brings them all" {
   tab = open_tab("/?desk=5")
   press_all(tab, "right right right up down")
-  press_at(tab, 4.5, 4.5)
-  point(tab, 1.5, 4.5)
-  tab.pointer_up()
+  drag = Hand.mouse.press(tab, 5, 5)
+  drag.move_to(2, 5)
+  drag.lift()
   expect sheet_at(tab, "Budget 2") == "2,2" and figures(tab).starts_with("Moves 6,")
   expect said(tab) == "Chomp. That's all of the Budget. Now get it out of my mouth."
   expect tab.texts(css(".reports li")) == ["Budget: done", "Minutes: 2 pieces"]
 
-  press_at(tab, 3.5, 4.5)
-  point(tab, 2.5, 4.5)
+  Hand.mouse.press(tab, 4, 5).move_to(3, 5)
   expect sheet_at(tab, "Budget 2") == "1,2" and sheet_at(tab, "Budget 1") == "0,2"
   expect picked(tab) == ["Budget 1", "Budget 2"]
 }
@@ -115,12 +101,12 @@ test "only the latest finger drags" {
   tab = open_blank_tab()
   tab.add_touch_screen()
   tab.visit("/")
-  tab.finger_down(css(".board"), 50, 50)
-  tab.finger_down(css(".board"), 50, 450, finger: 2)
-  tab.finger_move(css(".board"), 150, 50)
-  tab.finger_up()
+  first = Hand.finger.press(tab, 1, 1)
+  second = Hand.second_finger.press(tab, 1, 5)
+  first.move_to(2, 1)
+  first.lift()
   expect figures(tab).starts_with("Moves 0,")
-  tab.finger_move(css(".board"), 50, 350, finger: 2)
+  second.move_to(1, 4)
   expect sheet_at(tab, "Lunch menu") == "0,2" and figures(tab).starts_with("Moves 1,")
 }
 
@@ -130,7 +116,7 @@ fn move_with_no_button_down(tab: BrowserTab) { tab.fire_event(css(".board"), "po
 
 test "a sheet doesn't follow a mouse whose button came up unheard" {
   tab = open_tab("/")
-  press_at(tab, 3.5, 3.5)
+  Hand.mouse.press(tab, 4, 4)
   move_with_no_button_down(tab)
   expect sheet_at(tab, "Budget 2") == "3,2" and figures(tab).starts_with("Moves 0,")
 }
@@ -141,53 +127,49 @@ test "however a drag ends, the pointer changes nothing more until it's pressed a
   set_time_limit(120s)
   (ending, squares) = (each(Ending.all), each(0, 1))
   tab = open_tab("/")
-  press_at(tab, 3.5, 3.5)
-  x = 3.5 - F64(squares)
-  point(tab, x, 3.5)
+  drag = Hand.mouse.press(tab, 4, 4)
+  column = F64(4 - squares)
+  drag.move_to(column, 4)
   before = (tab.attribute(css(".board"), "aria-label"), figures(tab), picked(tab))
   match ending {
-    :released => tab.pointer_up()
+    :released => drag.lift()
     :released_off_the_desk => {
-      point(tab, x, 5.5)
-      tab.pointer_up()
+      drag.move_to(column, 6)
+      drag.lift()
     }
     :canceled => tab.fire_event(css(".board"), "pointercancel")
     :unheard => move_with_no_button_down(tab)
   }
 
-  for (across, down) in [(0.5, 0.5), (5.5, 0.5), (5.5, 4.5), (0.5, 4.5)] {
-    point(tab, across, down)
+  for (across, down) in [(1.0, 1.0), (6.0, 1.0), (6.0, 5.0), (1.0, 5.0)] {
+    drag.move_to(across, down)
     expect (tab.attribute(css(".board"), "aria-label"), figures(tab), picked(tab)) == before
   }
 
-  if ending is :canceled | :unheard { tab.pointer_up() }
-  press_at(tab, 0.5, 0.5)
-  point(tab, 1.5, 0.5)
+  if ending is :canceled | :unheard { drag.lift() }
+  Hand.mouse.press(tab, 1, 1).move_to(2, 1)
   expect sheet_at(tab, "Budget 1") == "1,0" and figures(tab).starts_with("Moves {squares + 1},")
 }
 
 test "turning the wheel with a sheet held makes no move, and the next drag does" {
-  (tab, hand) = (open_wide(15), Hand.mouse)
+  tab = open_wide(15)
   tab.resize(1366, 600)
-  (x, y) = middle_of(tab, 4, 3)
-  hand.press(tab, (x, y))
+  drag = Hand.mouse.press(tab, 4, 3)
   tab.scroll_by(css(".board"), 0.0, 100.0)
-  hand.move(tab, (x + 1.0, y))
-  hand.lift(tab)
+  drag.move_to(4, 3, stir: 1.0)
+  drag.lift()
   expect figures(tab).starts_with("Moves 0,") and trail(tab) == ["Start"]
 
-  hand.press(tab, middle_of(tab, 4, 3))
-  hand.move(tab, middle_of(tab, 4, 4))
+  Hand.mouse.press(tab, 4, 3).move_to(4, 4)
   expect figures(tab).starts_with("Moves 1,") and sheet_at(tab, "Minutes 1") == "2,3"
 }
 
 test "turning a phone with a sheet held makes no move" {
-  (tab, hand) = (open_touch_screen(375, 667, 15), Hand.finger)
-  (x, y) = middle_of(tab, 4, 3)
-  hand.press(tab, (x, y))
+  tab = open_touch_screen(375, 667, 15)
+  drag = Hand.finger.press(tab, 4, 3)
   tab.resize(667, 375)
-  hand.move(tab, (x + 1.0, y))
-  hand.lift(tab)
+  drag.move_to(4, 3, stir: 1.0)
+  drag.lift()
   expect figures(tab).starts_with("Moves 0,")
 }
 
@@ -231,19 +213,18 @@ test "a drag ends with no further move if the desk shifts under it, and otherwis
       tab.resize(width, height)
       tab.scroll_by(css(".board"), 0.0, -2000.0)
       tab.press("r")
-      (reached, onward) = (middle_of(tab, 4, 3 + made), middle_of(tab, 5, 3 + made))
-      hand.press(tab, middle_of(tab, 4, 3))
-      hand.move(tab, reached)
+      (drag, row) = (hand.press(tab, 4, 3), F64(3 + made))
+      drag.move_to(4, row)
       has_shifted = upset.shifts_desk(tab, width, height)
-      hand.move(tab, (reached.0 + 1.0, reached.1))
+      drag.move_to(4, row, stir: 1.0)
       expect (upset, sheet_at(tab, "Minutes 1")) == (upset, "2,{2 + made}")
-      hand.move(tab, onward)
-      hand.lift(tab)
+      drag.move_to(5, row)
+      drag.lift()
       if has_shifted {
         expect (upset, sheet_at(tab, "Minutes 1")) == (upset, "2,{2 + made}")
-        hand.press(tab, middle_of(tab, 4, 4 + made))
-        hand.move(tab, middle_of(tab, 5, 4 + made))
-        hand.lift(tab)
+        again = hand.press(tab, 4, row + 1.0)
+        again.move_to(5, row + 1.0)
+        again.lift()
       }
 
       expect (upset, sheet_at(tab, "Minutes 1")) == (upset, "3,{2 + made}")

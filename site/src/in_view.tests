@@ -4,6 +4,7 @@ import test_tabs { BoundingBox, BrowserTab, becomes_true, css, wait }
 import ./helpers/games {
   files_desk_1, files_desk_1_over_par, loses_desk_5, press_all, spoils_desk_15,
 }
+import ./helpers/hands { Hand, grid_on }
 import ./helpers/pages {
   figures, has_bubble, lost_warning, offers, open_touch_screen, said, sheet_at,
 }
@@ -250,17 +251,12 @@ test "the whole game stays in view through drawn taps, and then all the way to a
   expect said(phone.tab).starts_with("All filed.")
 }
 
-fn Phone.square_width(self) -> F64 {
-  columns = @tab.bounding_boxes(css(".board .grid")).filter(line => line.height > line.width)
-  columns[1].x - columns[0].x
-}
-
 test "Hush makes the fullest desk's squares wide enough for a finger, with all still in view" {
   var phone = Phone(tightest[0], 15)
   tab = copy phone.tab
   tab.tap("Hush")
   for _ in 0..2 {
-    expect not has_bubble(tab) and phone.square_width() >= 42.0
+    expect not has_bubble(tab) and grid_on(tab).side >= 42.0
     phone.expect_whole_game()
     tab.reload()
   }
@@ -268,9 +264,9 @@ test "Hush makes the fullest desk's squares wide enough for a finger, with all s
   tab.tap("Hush")
   expect has_bubble(tab) and said(tab) == "The last desk of the week. I'd say I'll miss you."
   phone.resize(667, 375)
-  unhushed = phone.square_width()
+  unhushed = grid_on(tab).side
   tab.tap("Hush")
-  expect not has_bubble(tab) and phone.square_width() >= unhushed
+  expect not has_bubble(tab) and grid_on(tab).side >= unhushed
   phone.expect_whole_game()
 }
 
@@ -303,14 +299,14 @@ test "a warning waits for a hushed drag to end, and is then in view with the who
   tab = phone.tab
   for label in ["Hush", "Warn me"] { tab.tap(label) }
   desk = tab.bounding_box(css(".board"))
-  tab.finger_down(css(".board"), 450, 50)
-  for x in [350.0, 250.0] {
-    tab.finger_move(css(".board"), x, 50)
+  drag = Hand.finger.press(tab, 5, 1)
+  for column in [4.0, 3.0] {
+    drag.move_to(column, 1)
     wait(1s)
     expect tab.bounding_box(css(".board")) == desk and not has_bubble(tab)
   }
 
-  tab.finger_up()
+  drag.lift()
   expect figures(tab).starts_with("Moves 2,") and sheet_at(tab, "Lunch menu") == "0,0"
   expect has_bubble(tab) and said(tab) == lost_warning
   phone.expect_whole_game()

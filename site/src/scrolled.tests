@@ -1,9 +1,8 @@
 // That what a player asks for is seen along with the desk, wherever the page was scrolled.
 import test_tabs { BrowserTab, becomes_true, css, wait }
 import ./helpers/games { loses_desk_2, press_all, slide_all }
-import ./helpers/pages {
-  Hand, await_reply, middle_of, offers, open_touch_screen, reply_to, said, scroll_to_bottom,
-}
+import ./helpers/hands { Hand }
+import ./helpers/pages { await_reply, offers, open_touch_screen, reply_to, said, scroll_to_bottom }
 
 with test_tabs
 
@@ -78,18 +77,18 @@ test "a reply is seen with the desk if the page was scrolled while the stapler t
 
 test "a reply doesn't scroll the page until the sheet is let go, and then only if it still stands" {
   set_time_limit(120s)
-  (tab, hand) = (open_touch_screen(360, 640, 15), Hand.finger)
+  tab = open_touch_screen(360, 640, 15)
   if each(true, false) { tab.tap("Hush") }
   for key in ["h", "q"] {
     for is_dropped in [false, true] {
       scroll_to_bottom(tab)
       desk = tab.bounding_box(board)
-      hand.press(tab, middle_of(tab, 6, 5))
+      drag = Hand.finger.press(tab, 6, 5)
       reply_to(tab, key)
       wait(200ms)
       expect tab.bounding_box(board) == desk
       if is_dropped { tab.press("r") }
-      hand.lift(tab)
+      drag.lift()
       if is_dropped {
         expect tab.bounding_box(board) == desk
       } else {

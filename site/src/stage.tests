@@ -1,9 +1,9 @@
 // That the desk holds still under a drag, and for no longer.
 import test_tabs { BrowserTab, css, role, wait }
 import ./helpers/games { files_desk_1, press_all, slide_all }
+import ./helpers/hands { Hand }
 import ./helpers/pages {
-  Hand, figures, has_bubble, middle_of, open_touch_screen, open_wide, said, scroll_to_bottom,
-  sheet_at,
+  figures, has_bubble, open_touch_screen, open_wide, said, scroll_to_bottom, sheet_at,
 }
 
 with test_tabs
@@ -22,14 +22,14 @@ test "a desk that shrank for a hint doesn't grow again until the finger lifts" {
   tab.tap("Hint")
   shrunk = tab.bounding_box(board)
   expect shrunk.width < grown.width
-  tab.finger_down(board, 50, 50)
-  for x in 50..=250 by 25 {
-    tab.finger_move(board, F64(x), 50)
+  drag = Hand.finger.press(tab, 1, 1)
+  for quarters in 0..=8 {
+    drag.move_to(1.0 + F64(quarters) / 4.0, 1)
     wait(200ms)
     expect tab.bounding_box(board) == shrunk
   }
 
-  tab.finger_up()
+  drag.lift()
   expect figures(tab).starts_with("Moves 2,") and sheet_at(tab, "Budget 1") == "2,0"
   expect not has_bubble(tab) and tab.bounding_box(board) == grown
 }
@@ -37,12 +37,12 @@ test "a desk that shrank for a hint doesn't grow again until the finger lifts" {
 test "a drag that spoils a report is announced at once, and the bubble follows when it lifts" {
   tab = open_hushed_phone(1)
   grown = tab.bounding_box(board)
-  tab.finger_down(board, 50, 450)
-  tab.finger_move(board, 50, 350)
-  tab.finger_move(board, 250, 350)
+  drag = Hand.finger.press(tab, 1, 5)
+  drag.move_to(1, 4)
+  drag.move_to(3, 4)
   expect tab.texts(role(:alert)) == ["Report spoiled. I've stapled the Budget to the lunch menu."]
   expect tab.texts(css(".stamp")) == ["SPOILED"] and tab.bounding_box(board) == grown
-  tab.finger_up()
+  drag.lift()
   expect has_bubble(tab) and tab.is_visible("Take it back")
 }
 
@@ -50,12 +50,11 @@ test "switching Hush during a drag neither moves the desk nor ends the drag" {
   tab = open_wide(1)
   if each(false, true) { tab.press("b") }
   before = tab.bounding_box(board)
-  tab.point_at(board, 50.0, 50.0)
-  tab.pointer_down()
+  drag = Hand.mouse.press(tab, 1, 1)
   tab.press("b")
-  tab.point_at(board, 150.0, 50.0)
+  drag.move_to(2, 1)
   expect tab.bounding_box(board) == before and sheet_at(tab, "Budget 1") == "1,0"
-  tab.pointer_up()
+  drag.lift()
   expect tab.bounding_box(board) != before and has_bubble(tab) != tab.is_checked("Hush")
 }
 
@@ -63,12 +62,12 @@ test "the desk holds still for a second finger, once the first has lifted" {
   tab = open_hushed_phone(1)
   tab.tap("Hint")
   shrunk = tab.bounding_box(board)
-  tab.finger_down(board, 50, 50)
-  tab.finger_down(board, 50, 450, finger: 2)
-  tab.finger_up()
-  tab.finger_move(board, 50, 350, finger: 2)
+  first = Hand.finger.press(tab, 1, 1)
+  second = Hand.second_finger.press(tab, 1, 5)
+  first.lift()
+  second.move_to(1, 4)
   expect tab.bounding_box(board) == shrunk and sheet_at(tab, "Lunch menu") == "0,2"
-  tab.finger_up(finger: 2)
+  second.lift()
   expect tab.bounding_box(board).width > shrunk.width
 }
 
@@ -78,12 +77,11 @@ test "however a drag ends, the bubble is free to come out" {
   set_time_limit(120s)
   tab = open_wide(1)
   tab.press("b")
-  tab.point_at(board, 50.0, 50.0)
-  tab.pointer_down()
+  drag = Hand.mouse.press(tab, 1, 1)
   match each(Ending.all) {
     :released_off_the_desk => {
-      tab.point_at(board, 50.0, -90.0)
-      tab.pointer_up()
+      drag.move_to(1, -0.4)
+      drag.lift()
     }
     :canceled => tab.fire_event(board, "pointercancel")
     :unheard => tab.fire_event(board, "pointermove")
@@ -96,14 +94,13 @@ test "however a drag ends, the bubble is free to come out" {
 }
 
 test "a drag that spoils the desk leaves it in place, in a window that's scrolled to the bottom" {
-  (tab, hand) = (open_wide(12), Hand.mouse)
+  tab = open_wide(12)
   tab.resize(815, 631)
   if each(true, false) { tab.click("Hush") }
   slide_all(tab, "Budget 1 down, Budget 1 up")
   scroll_to_bottom(tab)
   desk = tab.bounding_box(board)
-  hand.press(tab, middle_of(tab, 6, 1))
-  hand.move(tab, middle_of(tab, 5, 1))
+  Hand.mouse.press(tab, 6, 1).move_to(5, 1)
   wait(500ms)
   expect figures(tab).starts_with("Moves 3,") and tab.has_text(role(:alert), "Report spoiled.")
   expect tab.bounding_box(board) == desk
@@ -111,7 +108,7 @@ test "a drag that spoils the desk leaves it in place, in a window that's scrolle
 
 test "a drag that files the desk leaves it in place, on a phone that's scrolled to the bottom" {
   set_time_limit(120s)
-  (tab, hand) = (open_touch_screen(412, 700, 10), Hand.finger)
+  tab = open_touch_screen(412, 700, 10)
   if each(true, false) { tab.tap("Hush") }
   slide_all(tab, "Minutes 2 left, Pitch 1 down, Budget 2 down, Minutes 1 left, Minutes 1 up")
   slide_all(tab, "Minutes 2 left, Minutes 2 left, Budget 2 right, Budget 2 down, Minutes 1 right")
@@ -119,19 +116,19 @@ test "a drag that files the desk leaves it in place, on a phone that's scrolled 
   tab.tap(css(".layers button", showing: "Minutes 2"))
   scroll_to_bottom(tab)
   desk = tab.bounding_box(board)
-  hand.press(tab, middle_of(tab, 3, 4))
-  hand.move(tab, middle_of(tab, 4, 4))
+  drag = Hand.finger.press(tab, 3, 4)
+  drag.move_to(4, 4)
   wait(500ms)
   expect tab.bounding_box(board) == desk
-  hand.lift(tab)
+  drag.lift()
   expect said(tab).starts_with("All filed. 15 moves") and tab.count(css(".speech .earned")) == 3
 }
 
 test "opening and closing the trail doesn't scroll a short window while a sheet is held" {
-  (tab, hand) = (open_wide(5), Hand.mouse)
+  tab = open_wide(5)
   tab.resize(390, 350)
   desk = tab.bounding_box(board)
-  hand.press(tab, middle_of(tab, 2, 2))
+  Hand.mouse.press(tab, 2, 2)
   for target in [css("#open-trail"), "Close the trail"] {
     tab.fire_event(target, "click")
     expect tab.bounding_box(board) == desk

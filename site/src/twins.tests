@@ -1,47 +1,36 @@
 // Plays the same games on two phones, of which only one is ever hushed, and compares them.
 import random { Rng }
 import test_tabs { BrowserTab, css, wait }
+import ./helpers/hands { Hand }
 import ./helpers/pages { await_reply, figures, has_bubble, offers, open_touch_screen, picked, said }
-import ./picture/scale { picture_width, side_margin, top_margin, unit }
 import ./rules/catalog { level_numbered }
 import ./rules/desk { Surface }
 
 with test_tabs
 
-// A drag goes through these points, which are in squares.
-type Step = key(Text) | drag(List<(F64, F64)>)
+// A drag goes through these columns and rows.
+type Step = key(Text) | drag(List<(Int, Int)>)
 
 const keys: List<Text> = ["up", "down", "left", "right", "s", "z", "z", "y", "r", "h", "h", "q"]
 
 fn draw_step(edit rng: Rng, surface: Surface) -> Step {
   if rng.below(3) > 0 { return :key(keys[rng.below(keys.size)]) }
-
-  // These are the middles of squares, so that a pixel either way doesn't decide how far a drag
-  // goes.
-  :drag(
-    List.filled_by(
-      3,
-      _ => (F64(rng.below(surface.width)) + 0.5, F64(rng.below(surface.height)) + 0.5),
-    )
-  )
+  :drag(List.filled_by(3, _ => (rng.below(surface.width) + 1, rng.below(surface.height) + 1)))
 }
 
-// The finger aims by where the desk was as it came down, as a player's does.
-fn take_step(tab: BrowserTab, surface: Surface, step: Step) {
+fn take_step(tab: BrowserTab, step: Step) {
   match step {
     :key(key) => tab.press(key)
-    :drag(points) => {
+    :drag(squares) => {
       desk = tab.bounding_box(css(".board"))
-      scale = desk.width / F64(picture_width(surface))
-      for i, (across, down) in points {
-        x = desk.x + (across * F64(unit) + F64(side_margin)) * scale
-        y = desk.y + (down * F64(unit) + F64(top_margin)) * scale
-        if i == 0 { tab.finger_down(css("html"), x, y) } else { tab.finger_move(css("html"), x, y) }
+      drag = Hand.finger.press(tab, F64(squares[0].0), F64(squares[0].1))
+      for i, (column, row) in squares {
+        if i > 0 { drag.move_to(F64(column), F64(row)) }
         wait(100ms)
         expect tab.bounding_box(css(".board")) == desk
       }
 
-      tab.finger_up()
+      drag.lift()
     }
   }
 }
@@ -79,7 +68,7 @@ test "Hush changes nothing in a drawn game, and takes only the chatter out of wh
   var rng = random.stream(number, 0), spoken = 0
   steps = List.filled_by(40, _ => draw_step(edit rng, surface))
   for step in steps {
-    for tab in [usual, hushed] { take_step(tab, surface, step) }
+    for tab in [usual, hushed] { take_step(tab, step) }
     wait(500ms)
     for tab in [usual, hushed] { await_reply(tab) }
     if rng.below(3) == 0 {

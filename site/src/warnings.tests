@@ -4,6 +4,7 @@ import test_tabs { BrowserTab, becomes_true, css, wait }
 import ./helpers/games {
   loses_desk_2, loses_desk_244, loses_desk_5_by_name, parse_moves, pick, press_all, slide_all,
 }
+import ./helpers/hands { Hand }
 import ./helpers/pages {
   choose, edge_excuse, figures, has_bubble, lost_warning, offers, open_touch_screen, open_wide,
   picked, reply_to, said, sheet_at,
@@ -75,11 +76,10 @@ test "a warning stands through more moves and refusals, until the desk is saved 
 test "a warning doesn't end a drag, or move the desk under it" {
   tab = open_with_warnings(2)
   desk = tab.bounding_box(css(".board"))
-  tab.point_at(css(".board"), 250.0, 50.0)
-  tab.pointer_down()
-  for x in [150.0, 250.0] { tab.point_at(css(".board"), x, 50.0) }
+  drag = Hand.mouse.press(tab, 3, 1)
+  for column in [2.0, 3.0] { drag.move_to(column, 1) }
   expect is_warned(tab) and tab.bounding_box(css(".board")) == desk
-  tab.point_at(css(".board"), 350.0, 50.0)
+  drag.move_to(4, 1)
   expect sheet_at(tab, "Lunch menu") == "2,0" and figures(tab).starts_with("Moves 3,")
 }
 

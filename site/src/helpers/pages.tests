@@ -64,35 +64,4 @@ pub fn trail(tab: BrowserTab) -> List<Text> { tab.texts(css(".trail li")) }
 // Clicks a move in the trail, by its number. "Start" is 0.
 pub fn choose(tab: BrowserTab, move: Int) { tab.click(css("#entry-{move}")) }
 
-// Where the middle of a square is in the window. Columns and rows count from 1.
-pub fn middle_of(tab: BrowserTab, column: Int, row: Int) -> (F64, F64) {
-  lines = tab.bounding_boxes(css(".board .grid")).filter(line => line.height > line.width)
-  (first, side) = (lines[0], lines[1].x - lines[0].x)
-  (first.x + (F64(column) - 1.5) * side, first.y + (F64(row) - 0.5) * side)
-}
-
-// A hand aims at a place in the window, and doesn't follow the page when that moves.
-pub type Hand = mouse | finger
-
-pub fn Hand.press(self, tab: BrowserTab, place: (F64, F64)) {
-  (x, y) = on_page(tab, place)
-  if self == :finger { return tab.finger_down(css("html"), x, y) }
-  tab.point_at(css("html"), x, y)
-  tab.pointer_down()
-}
-
-pub fn Hand.move(self, tab: BrowserTab, place: (F64, F64)) {
-  (x, y) = on_page(tab, place)
-  if self == :finger { tab.finger_move(css("html"), x, y) } else { tab.point_at(css("html"), x, y) }
-}
-
-pub fn Hand.lift(self, tab: BrowserTab) {
-  if self == :finger { tab.finger_up() } else { tab.pointer_up() }
-}
-
-fn on_page(tab: BrowserTab, place: (F64, F64)) -> (F64, F64) {
-  page = tab.bounding_box(css("html"))
-  (place.0 - page.x, place.1 - page.y)
-}
-
 pub fn scroll_to_bottom(tab: BrowserTab) { tab.scroll_by(css("aside"), 0.0, 2000.0) }
