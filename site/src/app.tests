@@ -1,5 +1,5 @@
 import test_tabs { css, open_tab }
-import ./helpers/games { files_desk_1, press_all, spoils_desk_1 }
+import ./helpers/games { files_desk_1, press_all }
 import ./helpers/pages { drawn_at, sheet_at }
 
 with test_tabs
@@ -45,21 +45,6 @@ test "the picture is described in words" {
       + "Jaws: column 4, row 3. Budget 1: columns 1 to 2, rows 2 to 3. "
       + "Budget 2: columns 4 to 5, rows 3 to 5. Lunch menu: columns 1 to 3, rows 4 to 5. "
       + "One mug: column 6, row 1."
-}
-
-test "the fullest desk fits a small phone, and a laptop without scrolling" {
-  tab = open_tab("/?desk=15")
-  tab.resize(340, 700)
-  expect not tab.overflows_horizontally(css("html"))
-  tab.resize(1366, 720)
-  expect tab.bounding_box(css("html")).height <= 720.0
-}
-
-test "a long name with both of its notes still fits a small phone" {
-  tab = open_tab("/")
-  tab.resize(340, 700)
-  press_all(tab, spoils_desk_1)
-  expect not tab.overflows_horizontally(css("html"))
 }
 
 test "the keys still work once the button that had the focus has gone, or been disabled" {

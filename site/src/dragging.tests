@@ -1,3 +1,4 @@
+// Which moves a drag makes, and what ends it.
 import test_tabs { BrowserTab, css, open_blank_tab, open_tab, wait }
 import ./helpers/games { press_all }
 import ./helpers/hands { Hand }

@@ -1,15 +1,13 @@
-// That the page fits the screen, with a mouse and with a touch screen, whose buttons are larger.
-import test_tabs { BrowserTab, css, open_blank_tab }
+// That nothing sticks out of its frame or is too large for the screen, even one that has to be
+// scrolled. It's tried with a mouse and with a touch screen, whose buttons are larger.
+import test_tabs { BrowserTab, css, open_blank_tab, open_tab }
 import ./helpers/games { files_desk_1, press_all, spoils_desk_1 }
-import ./helpers/pages { open_touch_screen, open_wide }
+import ./helpers/phones { fingertip }
 
 with test_tabs
 
 // These include the widths on either side of where the panel moves under the desk.
 const screens = [(320, 640), (390, 844), (736, 414), (740, 360), (820, 1180), (1180, 820)]
-
-// The pixels that a fingertip needs, each way.
-const finger = 44.0
 
 fn open_on_either_device(address: Str) -> BrowserTab {
   tab = open_blank_tab()
@@ -53,7 +51,7 @@ test "the toolbar has room for both switches, and a hushed desk fits every scree
   for (width, height) in screens {
     tab.resize(width, height)
     expect sticking_out(tab, ".office > header", "h1, label, button") == []
-    expect tab.bounding_box(css(".office > header")).height <= finger
+    expect tab.bounding_box(css(".office > header")).height <= fingertip
     expect not tab.overflows_horizontally(css("html, h1, label"))
   }
 }
@@ -75,8 +73,9 @@ test "on a touch screen the controls are large enough for a finger, and stay in 
   tab.visit("/")
   for (width, height) in screens {
     tab.resize(width, height)
-    expect tab.bounding_boxes(css(".controls button")).all(it => min(it.width, it.height) >= finger)
-    expect tab.bounding_box(css(".controls")).height < 3.0 * finger
+    expect tab.bounding_boxes(css(".controls button"))
+      .all(it => min(it.width, it.height) >= fingertip)
+    expect tab.bounding_box(css(".controls")).height < 3.0 * fingertip
   }
 }
 
@@ -121,32 +120,22 @@ test "the whole desk can be seen at once, and leaves a finger room to scroll" {
       desk = tab.bounding_box(css(".board"))
       (spare_width, spare_height) = (F64(width) - desk.width, F64(height) - desk.height)
       expect spare_width >= 0.0 and spare_height >= 0.0
-      expect max(spare_width / 2.0, spare_height) >= finger
+      expect max(spare_width / 2.0, spare_height) >= fingertip
     }
   }
 }
 
-// `usual` and `hushed` are the widths of the desk's whole picture, in pixels.
-table Device | width: Int | height: Int | is_touch: Bool | usual: F64 | hushed: F64 {
-  upright    | 360        | 640         | true           | 250.0      | 344.0
-  sideways   | 667        | 375         | true           | 296.0      | 331.0
-  narrow     | 1247       | 768         | false          | 668.0      | 754.0
-  wide       | 1248       | 768         | false          | 616.0      | 616.0
+test "the fullest desk fits a small phone, and a laptop without scrolling" {
+  tab = open_tab("/?desk=15")
+  tab.resize(340, 700)
+  expect not tab.overflows_horizontally(css("html"))
+  tab.resize(1366, 720)
+  expect tab.bounding_box(css("html")).height <= 720.0
 }
 
-test "each layout gives the fullest desk its width, and only a wide window shows the trail" {
-  set_time_limit(120s)
-  device = each(Device.all)
-  tab = if device.is_touch {
-    open_touch_screen(device.width, device.height, 15)
-  } else {
-    open_wide(15)
-  }
-
-  tab.resize(device.width, device.height)
-  for width in [device.usual, device.hushed] {
-    expect tab.bounding_box(css(".board")).width.round() == width
-    expect tab.is_visible(css(".trail")) == (device == :wide)
-    tab.click("Hush")
-  }
+test "a long name with both of its notes still fits a small phone" {
+  tab = open_tab("/")
+  tab.resize(340, 700)
+  press_all(tab, spoils_desk_1)
+  expect not tab.overflows_horizontally(css("html"))
 }

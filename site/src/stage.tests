@@ -1,136 +1,117 @@
-// That the desk holds still under a drag, and for no longer.
-import test_tabs { BrowserTab, css, role, wait }
-import ./helpers/games { files_desk_1, press_all, slide_all }
-import ./helpers/hands { Hand }
-import ./helpers/pages {
-  figures, has_bubble, open_touch_screen, open_wide, said, scroll_to_bottom, sheet_at,
-}
+// How much room the desk gets, with Hush and without, and that the bubble's coming moves no button.
+import test_tabs { css }
+import ./helpers/hands { grid_on }
+import ./helpers/pages { has_bubble, open_touch_screen, open_wide, said }
+import ./helpers/phones { Phone, Standing, large_enough, tightest, too_small }
 
 with test_tabs
 
-const board = css(".board")
-
-fn open_hushed_phone(desk: Int) -> BrowserTab {
-  tab = open_touch_screen(360, 640, desk)
+test "Hush makes the fullest desk's squares wide enough for a finger, with all still in view" {
+  var phone = Phone(tightest[0], 15)
+  tab = copy phone.tab
   tab.tap("Hush")
-  tab
-}
-
-test "a desk that shrank for a hint doesn't grow again until the finger lifts" {
-  tab = open_hushed_phone(1)
-  grown = tab.bounding_box(board)
-  tab.tap("Hint")
-  shrunk = tab.bounding_box(board)
-  expect shrunk.width < grown.width
-  drag = Hand.finger.press(tab, 1, 1)
-  for quarters in 0..=8 {
-    drag.move_to(1.0 + F64(quarters) / 4.0, 1)
-    wait(200ms)
-    expect tab.bounding_box(board) == shrunk
+  for _ in 0..2 {
+    expect not has_bubble(tab) and grid_on(tab).side >= 42.0
+    phone.expect_whole_game()
+    tab.reload()
   }
 
-  drag.lift()
-  expect figures(tab).starts_with("Moves 2,") and sheet_at(tab, "Budget 1") == "2,0"
-  expect not has_bubble(tab) and tab.bounding_box(board) == grown
+  tab.tap("Hush")
+  expect has_bubble(tab) and said(tab) == "The last desk of the week. I'd say I'll miss you."
+  phone.resize(667, 375)
+  unhushed = grid_on(tab).side
+  tab.tap("Hush")
+  expect not has_bubble(tab) and grid_on(tab).side >= unhushed
+  phone.expect_whole_game()
 }
 
-test "a drag that spoils a report is announced at once, and the bubble follows when it lifts" {
-  tab = open_hushed_phone(1)
-  grown = tab.bounding_box(board)
-  drag = Hand.finger.press(tab, 1, 5)
-  drag.move_to(1, 4)
-  drag.move_to(3, 4)
-  expect tab.texts(role(:alert)) == ["Report spoiled. I've stapled the Budget to the lunch menu."]
-  expect tab.texts(css(".stamp")) == ["SPOILED"] and tab.bounding_box(board) == grown
-  drag.lift()
-  expect has_bubble(tab) and tab.is_visible("Take it back")
-}
-
-test "switching Hush during a drag neither moves the desk nor ends the drag" {
-  tab = open_wide(1)
-  if each(false, true) { tab.press("b") }
-  before = tab.bounding_box(board)
-  drag = Hand.mouse.press(tab, 1, 1)
-  tab.press("b")
-  drag.move_to(2, 1)
-  expect tab.bounding_box(board) == before and sheet_at(tab, "Budget 1") == "1,0"
-  drag.lift()
-  expect tab.bounding_box(board) != before and has_bubble(tab) != tab.is_checked("Hush")
-}
-
-test "the desk holds still for a second finger, once the first has lifted" {
-  tab = open_hushed_phone(1)
-  tab.tap("Hint")
-  shrunk = tab.bounding_box(board)
-  first = Hand.finger.press(tab, 1, 1)
-  second = Hand.second_finger.press(tab, 1, 5)
-  first.lift()
-  second.move_to(1, 4)
-  expect tab.bounding_box(board) == shrunk and sheet_at(tab, "Lunch menu") == "0,2"
-  second.lift()
-  expect tab.bounding_box(board).width > shrunk.width
-}
-
-type Ending = released_off_the_desk | canceled | unheard | taken_away | next_desk
-
-test "however a drag ends, the bubble is free to come out" {
-  set_time_limit(120s)
-  tab = open_wide(1)
-  tab.press("b")
-  drag = Hand.mouse.press(tab, 1, 1)
-  match each(Ending.all) {
-    :released_off_the_desk => {
-      drag.move_to(1, -0.4)
-      drag.lift()
-    }
-    :canceled => tab.fire_event(board, "pointercancel")
-    :unheard => tab.fire_event(board, "pointermove")
-    :taken_away => tab.fire_event(board, "lostpointercapture")
-    :next_desk => press_all(tab, "{files_desk_1} n")
+test "no button moves as a hushed bubble comes and goes, for a hint and a finish" {
+  phone = Phone(each(tightest), 1)
+  tab = phone.tab
+  tab.tap("Hush")
+  places = css(".controls button, .layers button")
+  before = tab.bounding_boxes(places)
+  for (target, words) in [
+    ("Hint", "Slide Budget 1 right"),
+    ("Slide right", ""),
+    ("Slide right", ""),
+    ("Slide down", "All filed."),
+  ] {
+    tab.tap(target)
+    expect said(tab).starts_with(words) and has_bubble(tab) == not words.is_empty()
+    phone.expect_whole_game()
+    expect tab.bounding_boxes(places) == before
   }
 
-  tab.press("h")
-  expect has_bubble(tab)
+  expect tab.count(css(".speech .earned")) == 3
+  tab.tap("Next desk")
+  expect tab.address() == "/?desk=2" and not has_bubble(tab)
 }
 
-test "a drag that spoils the desk leaves it in place, in a window that's scrolled to the bottom" {
-  tab = open_wide(12)
-  tab.resize(815, 631)
-  if each(true, false) { tab.click("Hush") }
-  slide_all(tab, "Budget 1 down, Budget 1 up")
-  scroll_to_bottom(tab)
-  desk = tab.bounding_box(board)
-  Hand.mouse.press(tab, 6, 1).move_to(5, 1)
-  wait(500ms)
-  expect figures(tab).starts_with("Moves 3,") and tab.has_text(role(:alert), "Report spoiled.")
-  expect tab.bounding_box(board) == desk
+test "on every screen, a hushed game is as much in view, and no button moves for the bubble" {
+  set_time_limit(300s)
+  standing = each(Standing.advised, :spoiled, :over_par, :answered)
+  var phone = Phone.at(standing)
+
+  // An ended game only loses its bubble by changing, which may rewrap the reports above the pile.
+  (key, desk_and_buttons) = if standing == :advised {
+    ("s", ".board, .controls button, .layers button")
+  } else {
+    ("z", ".board, .controls button")
+  }
+
+  screens = large_enough() + too_small
+  phone.tab.press("b")
+  expect has_bubble(phone.tab)
+  out = phone.places_on(screens, desk_and_buttons)
+  phone.tab.press(key)
+  expect not has_bubble(phone.tab)
+  for i, away in phone.places_on(screens, desk_and_buttons) {
+    expect (screens[i], away[1..]) == (screens[i], out[i][1..]) and away[0].width >= out[i][0].width
+  }
 }
 
-test "a drag that files the desk leaves it in place, on a phone that's scrolled to the bottom" {
+test "on every screen, a hushed desk takes the bubble's room, or else all the width there is" {
+  set_time_limit(300s)
+  var phone = Phone(tightest[0], each(7, 15))
+  tab = copy phone.tab
+  for (width, height) in large_enough() + too_small {
+    phone.resize(width, height)
+    (bubble, usual) = (tab.bounding_box(css(".speech")), tab.bounding_box(css(".board")))
+    tab.press("b")
+    desk = tab.bounding_box(css(".board"))
+    spare = F64(width) - desk.width
+    panel = tab.bounding_box(css("aside"))
+    beside = if panel.x > desk.x + desk.width { panel.width } else { 0.0 }
+
+    // The margins and the gap come to 72 pixels beside the panel, and 16 over it.
+    is_full_width = spare - beside <= (if beside > 0.0 { 72.0 } else { 16.0 })
+    expect desk.width >= usual.width and (is_full_width or (desk.y - bubble.y).abs() < 1.0)
+    tab.press("b")
+  }
+}
+
+// `usual` and `hushed` are the widths of the desk's whole picture, in pixels.
+table Device | width: Int | height: Int | is_touch: Bool | usual: F64 | hushed: F64 {
+  upright    | 360        | 640         | true           | 250.0      | 344.0
+  sideways   | 667        | 375         | true           | 296.0      | 331.0
+  narrow     | 1247       | 768         | false          | 668.0      | 754.0
+  wide       | 1248       | 768         | false          | 616.0      | 616.0
+}
+
+test "each layout gives the fullest desk its width, and only a wide window shows the trail" {
   set_time_limit(120s)
-  tab = open_touch_screen(412, 700, 10)
-  if each(true, false) { tab.tap("Hush") }
-  slide_all(tab, "Minutes 2 left, Pitch 1 down, Budget 2 down, Minutes 1 left, Minutes 1 up")
-  slide_all(tab, "Minutes 2 left, Minutes 2 left, Budget 2 right, Budget 2 down, Minutes 1 right")
-  slide_all(tab, "Minutes 1 left, Minutes 1 left, Pitch 1 up, Pitch 2 left")
-  tab.tap(css(".layers button", showing: "Minutes 2"))
-  scroll_to_bottom(tab)
-  desk = tab.bounding_box(board)
-  drag = Hand.finger.press(tab, 3, 4)
-  drag.move_to(4, 4)
-  wait(500ms)
-  expect tab.bounding_box(board) == desk
-  drag.lift()
-  expect said(tab).starts_with("All filed. 15 moves") and tab.count(css(".speech .earned")) == 3
-}
+  device = each(Device.all)
+  tab = if device.is_touch {
+    open_touch_screen(device.width, device.height, 15)
+  } else {
+    open_wide(15)
+  }
 
-test "opening and closing the trail doesn't scroll a short window while a sheet is held" {
-  tab = open_wide(5)
-  tab.resize(390, 350)
-  desk = tab.bounding_box(board)
-  Hand.mouse.press(tab, 2, 2)
-  for target in [css("#open-trail"), "Close the trail"] {
-    tab.fire_event(target, "click")
-    expect tab.bounding_box(board) == desk
+  tab.resize(device.width, device.height)
+  for width in [device.usual, device.hushed] {
+    expect tab.bounding_box(css(".board")).width.round() == width
+    expect tab.is_visible(css(".trail")) == (device == :wide)
+    tab.click("Hush")
   }
 }

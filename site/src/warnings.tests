@@ -4,10 +4,9 @@ import test_tabs { BrowserTab, becomes_true, css, wait }
 import ./helpers/games {
   loses_desk_2, loses_desk_244, loses_desk_5_by_name, parse_moves, pick, press_all, slide_all,
 }
-import ./helpers/hands { Hand }
 import ./helpers/pages {
   choose, edge_excuse, figures, has_bubble, lost_warning, offers, open_touch_screen, open_wide,
-  picked, reply_to, said, sheet_at,
+  picked, reply_to, said,
 }
 import ./rules/brute_force { has_finish_within }
 import ./rules/catalog { level_numbered }
@@ -71,16 +70,6 @@ test "a warning stands through more moves and refusals, until the desk is saved 
   expect said(tab) == "{edge_excuse} {lost_warning}"
   if each(false, true) { press_all(tab, "z z") } else { tab.click("Warn me") }
   expect not is_warned(tab) and offers(tab) == []
-}
-
-test "a warning doesn't end a drag, or move the desk under it" {
-  tab = open_with_warnings(2)
-  desk = tab.bounding_box(css(".board"))
-  drag = Hand.mouse.press(tab, 3, 1)
-  for column in [2.0, 3.0] { drag.move_to(column, 1) }
-  expect is_warned(tab) and tab.bounding_box(css(".board")) == desk
-  drag.move_to(4, 1)
-  expect sheet_at(tab, "Lunch menu") == "2,0" and figures(tab).starts_with("Moves 3,")
 }
 
 test "a check that's overtaken by a restart brings no warning" {

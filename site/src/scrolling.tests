@@ -1,8 +1,9 @@
-// That what a player asks for is seen along with the desk, wherever the page was scrolled.
+// What a scrolled page shows: always the bubble, and the desk too when a reply is asked for.
 import test_tabs { BrowserTab, becomes_true, css, wait }
 import ./helpers/games { loses_desk_2, press_all, slide_all }
 import ./helpers/hands { Hand }
 import ./helpers/pages { await_reply, offers, open_touch_screen, reply_to, said, scroll_to_bottom }
+import ./helpers/phones { Phone, Standing, tightest, too_small }
 
 with test_tabs
 
@@ -126,4 +127,16 @@ fn expect_no_scroll(tab: BrowserTab, keys: Str, words: Str) {
   press_all(tab, keys)
   wait(1s)
   expect said(tab).starts_with(words) and tab.bounding_box(board) == desk
+}
+
+test "the bubble is in full view wherever the page is scrolled to, on a screen of any size" {
+  set_time_limit(300s)
+  var phone = Phone.at(each(Standing.all))
+  for (width, height) in too_small + tightest {
+    phone.resize(width, height)
+    for distance in [-2000.0, 40.0, 80.0, 160.0, 2000.0] {
+      phone.tab.scroll_by(css(".speech"), 0.0, distance)
+      phone.expect_bubble()
+    }
+  }
 }
