@@ -11,6 +11,7 @@ import threading
 import time
 
 MOVES = "Number(document.querySelector('.figures dd').textContent)"
+SAID = "document.querySelector('.speech .words').textContent"
 
 
 class QuietHandler(http.server.SimpleHTTPRequestHandler):
@@ -64,17 +65,17 @@ class Browser:
 
     @contextlib.contextmanager
     def phone(self, desk, script):
-        """A page that nobody has touched yet. `script` runs in it before the page's own."""
+        """A touch screen's page that nobody has touched yet. `script` runs before the page's own."""
         target = self.call("Target.createTarget", params={"url": "about:blank"})
         session = self.call("Target.attachToTarget", params={**target, "flatten": True})
-        phone = Phone(self, session)
-        phone.call("Page.enable")
-        phone.call("Page.addScriptToEvaluateOnNewDocument", source=script)
-        phone.call("Emulation.setTouchEmulationEnabled", enabled=True)
-        phone.resize(390, 844)
-        phone.call("Page.navigate", url=f"{self.origin}/?desk={desk}")
-        phone.wait_for("!!document.querySelector('.board')")
-        yield phone
+        page = Page(self, session)
+        page.call("Page.enable")
+        page.call("Page.addScriptToEvaluateOnNewDocument", source=script)
+        page.call("Emulation.setTouchEmulationEnabled", enabled=True)
+        page.resize(390, 844)
+        page.call("Page.navigate", url=f"{self.origin}/?desk={desk}")
+        page.wait_for("!!document.querySelector('.board')")
+        yield page
         self.call("Target.closeTarget", params=target)
 
     @contextlib.contextmanager
@@ -86,7 +87,9 @@ class Browser:
             yield page
 
 
-class Phone:
+class Page:
+    """An open tab, on a phone or a laptop. Columns and rows count from 1."""
+
     def __init__(self, browser, session):
         self.browser, self.session = browser, session
 
@@ -118,7 +121,7 @@ class Phone:
         self.value("new Promise(done => requestAnimationFrame(() => requestAnimationFrame(done)))")
 
     def middle_of(self, column, row):
-        """Where a square is in the window. Columns and rows count from 1."""
+        """Where a square is in the window."""
         point = f"new DOMPoint({column * 100 - 50}, {row * 100 - 50})"
         place = self.value(f"{point}.matrixTransform(document.querySelector('.board').getScreenCTM()).toJSON()")
         return place["x"], place["y"]
@@ -143,12 +146,18 @@ class Phone:
         for key in keys.split():
             self.press(f"Arrow{key.title()}" if len(key) > 1 else key)
 
+    def await_reply(self):
+        """Returns what the stapler says once it has finished thinking."""
+        self.wait_for(f"!{SAID}.includes('Hang on.')")
+        return self.value(SAID)
+
+    def reply_to(self, key):
+        self.press(key)
+        return self.await_reply()
+
     def drag(self, *squares):
-        """Goes through the middle of each (column, row), on a desk that has five rows."""
-        box = self.box(".board .leather")
-        side = box["height"] / 5
-        for i, (x, y) in enumerate(squares):
-            point = (box["x"] + (x + 0.5) * side, box["y"] + (y + 0.5) * side)
+        """Takes a finger through the middle of each (column, row)."""
+        for i, point in enumerate([self.middle_of(*square) for square in squares]):
             self.touch("touchMove" if i else "touchStart", point)
         time.sleep(0.1)  # Or it's a fling, and the next tap would only stop that.
         self.touch("touchEnd")

@@ -35,12 +35,11 @@ def a_drag_ends_when_the_desk_shifts_on_the_glass_alone(chromium):
 
 
 DESK = "document.querySelector('.board').getBoundingClientRect().toJSON()"
-NOT_THINKING = "!document.querySelector('.speech').textContent.includes('Hang on.')"
 
 # Some point of the window that has paper showing, if there's one.
 PAPER = """(() => {
   for (let y = innerHeight - 4; y > 0; y -= 8) for (let x = 4; x < innerWidth; x += 8) {
-    if ([-3, 3].every(by => document.elementFromPoint(x + by, y + by)?.closest(".sheet"))) return { x, y }
+    if ([-3, 3].every(by => document.elementFromPoint(x + by, y + by)?.closest(".sheet"))) return [x, y]
   }
 })()"""
 
@@ -70,9 +69,9 @@ def shifts_while_held(page, is_touch, keys):
     """Returns the first of the keys that shifts the desk, with a sheet held through them all."""
     before, point = page.value(DESK), page.value(PAPER)
     if is_touch:
-        page.touch("touchStart", (point["x"], point["y"]))
+        page.touch("touchStart", point)
     else:
-        page.call("Input.dispatchMouseEvent", type="mousePressed", button="left", **point)
+        page.mouse("mousePressed", point, button="left")
     shifts = []
     for key in keys.split():
         page.press_all(key)
@@ -82,7 +81,7 @@ def shifts_while_held(page, is_touch, keys):
     if is_touch:
         page.touch("touchCancel")
     else:
-        page.call("Input.dispatchMouseEvent", type="mouseReleased", button="left", **point)
+        page.mouse("mouseReleased", point, button="left")
     return shifts[:1]
 
 
@@ -97,7 +96,7 @@ def the_game_never_shifts_a_desk_that_is_held(chromium, desk, is_touch):
             # The first begins with the game over, and the second just before that. The B leaves
             # Hush switched, so each is tried both ways.
             for keys in ["q z h b q", "y q z y"]:
-                page.wait_for(NOT_THINKING)  # Or the last reply could scroll the page before the press.
+                page.await_reply()  # Or the last reply could scroll the page before the press.
                 page.resize(width, height or 2000, mobile=is_touch)
                 if not height:
                     page.resize(width, page.value("Math.ceil(document.body.getBoundingClientRect().height)"), mobile=is_touch)

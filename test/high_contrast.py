@@ -116,9 +116,9 @@ def check_marks(page, theme):
         page.value("twin.replaceWith(marked)")
 
         box = page.value("marked.getBoundingClientRect().toJSON()")
-        page.call("Input.dispatchMouseEvent", type="mouseMoved", x=box["x"] + 8, y=box["y"] + 8)
+        page.mouse("mouseMoved", (box["x"] + 8, box["y"] + 8))
         check_words(page, "marked", f"{theme}, hovered")
-        page.call("Input.dispatchMouseEvent", type="mouseMoved", x=0, y=0)
+        page.mouse("mouseMoved", (0, 0))
 
         page.value("marked.focus({ focusVisible: true })")
         check_words(page, "marked", f"{theme}, focused")

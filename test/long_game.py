@@ -7,15 +7,12 @@ import time
 sys.dont_write_bytecode = True
 from chromium import MOVES, browser
 
-SAID = "document.querySelector('.speech .words').textContent"
 PRESS = "document.querySelector('.office').dispatchEvent(new KeyboardEvent('keydown', { key: %s, bubbles: true }))"
 RIGHT_AND_LEFT = "i % 2 ? 'ArrowLeft' : 'ArrowRight'"
 
-
-def reply_to(phone, key):
-    phone.press(key)
-    phone.wait_for(f"!{SAID}.includes('Hang on.')")
-    return phone.value(SAID)
+STUMPS_ON_DESK_349 = "s s up s left s s right w w right"
+LOSES_DESK_5 = "w up left w w left w w left s up s up"
+FILES_DESK_1_OVER_PAR = "right left down right s up w right"
 
 
 def a_game_longer_than_undo_reaches_blames_no_move(chromium):
@@ -24,12 +21,12 @@ def a_game_longer_than_undo_reaches_blames_no_move(chromium):
         assert phone.value(MOVES) == 1010
         entries = phone.value("[...document.querySelectorAll('.move')].map(it => it.textContent)")
         assert entries == [f"{n}. Budget 1 {'right' if n % 2 else 'left'}" for n in range(10, 1011)]
-        answer = reply_to(phone, "q")
+        answer = phone.reply_to("q")
         assert answer == "I can't tell which move lost par. The desk isn't lost.", answer
         assert phone.value("document.querySelectorAll('.blame').length") == 0
         phone.tap(".speech button")
         phone.wait_for(f"{MOVES} == 10")
-        assert "There's a finish in" in reply_to(phone, "h")
+        assert "There's a finish in" in phone.reply_to("h")
 
 
 # The milliseconds from a key until the frame that shows it has been painted.
@@ -43,7 +40,7 @@ TIME_A_KEY = """new Promise(done => {
 def a_check_that_takes_seconds_delays_no_move(chromium):
     """The search gives up on each of the last four positions, so it's running all the while."""
     with chromium.phone(349, "localStorage.muted = localStorage['warn-me'] = true") as phone:
-        phone.press_all("s s up s left s s right w w right")
+        phone.press_all(STUMPS_ON_DESK_349)
         times = []
         for key in ["ArrowLeft", "z"] * 5:
             time.sleep(0.2)
@@ -67,7 +64,7 @@ COUNT_WARNINGS = """(async () => {
 
 def a_warning_outlasts_the_trail_and_delays_no_move(chromium):
     with chromium.phone(5, "localStorage.muted = localStorage['warn-me'] = true") as phone:
-        phone.press_all("w up left w w left w w left s up s up")
+        phone.press_all(LOSES_DESK_5)
         phone.wait_for("!!document.querySelector('.warned')")
         assert phone.value(COUNT_WARNINGS) == 1010 and phone.value(MOVES) == 1016
 
@@ -81,7 +78,7 @@ def a_warning_outlasts_the_trail_and_delays_no_move(chromium):
 
 def the_stamp_leaves_the_paper_within_two_seconds(chromium):
     with chromium.phone(1, "localStorage.muted = true") as phone:
-        phone.press_all("right left down right s up w right")
+        phone.press_all(FILES_DESK_1_OVER_PAR)
         stamp = "document.querySelector('.stamp')"
         ends = phone.value(f"{stamp}.getAnimations().map(it => it.effect.getComputedTiming().endTime)")
         assert all(end < 2000 for end in ends), ends

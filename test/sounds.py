@@ -51,10 +51,10 @@ SWISH, BUMP, CHOMP, GROAN, BELL = [330], [110], [2600, 190, 1900], [233, 196], [
 
 # Drags on desk 1, which make each kind of sound between them.
 DRAGS = {
-    "slides": ([(0, 0), (1, 0)], SWISH),
-    "is refused": ([(3, 3), (3, 4)], BUMP),
-    "spoils": ([(0, 4), (0, 3), (2, 3)], 3 * SWISH + CHOMP + GROAN),
-    "files": ([(0, 0), (2, 0), (2, 1)], 3 * SWISH + CHOMP + BELL),
+    "slides": ([(1, 1), (2, 1)], SWISH),
+    "is refused": ([(4, 4), (4, 5)], BUMP),
+    "spoils": ([(1, 5), (1, 4), (3, 4)], 3 * SWISH + CHOMP + GROAN),
+    "files": ([(1, 1), (3, 1), (3, 2)], 3 * SWISH + CHOMP + BELL),
 }
 
 
@@ -68,7 +68,7 @@ def expect_heard(phone, tones, story):
 
 def a_first_drag_that_files_the_desk_is_never_heard(chromium):
     with chromium.phone(1, EARS) as phone:
-        phone.drag((0, 0), (1, 0), (2, 0), (2, 1))
+        phone.drag((1, 1), (2, 1), (3, 1), (3, 2))
         time.sleep(4)
         phone.tap(".finished button")
         phone.wait_for("document.title.startsWith('Out to lunch')")
@@ -91,7 +91,7 @@ def a_sound_that_is_not_allowed_is_dropped(chromium, name):
 
 def it_is_dropped_however_soon_the_next_move_comes(chromium):
     with chromium.phone(1, EARS) as phone:
-        phone.drag((0, 0), (1, 0))
+        phone.drag((1, 1), (2, 1))
         phone.press("ArrowDown")
         expect_heard(phone, SWISH, "a key straight after a first drag")
 
