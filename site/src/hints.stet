@@ -3,11 +3,8 @@ import ./game
 import ./remarks { Advice }
 import ./rules/grid { Direction }
 import ./rules/solver { Search }
+import ./search_limit { max_positions, positions_per_frame }
 import ./stage
-
-// The search looks at this many desks between frames, and gives up after this many frames.
-pub const effort_per_frame = 200
-pub const patience = 250
 
 // Advice is only good for the version of the game that it was given for.
 var latest: (Int, Advice)? = none
@@ -26,8 +23,8 @@ pub action ask() {
   if game.outcome != :playing { return }
   var search = Search(game.desk)
   give(:thinking)
-  for _ in 0..patience {
-    match search.advance(effort_per_frame) {
+  for _ in 0..max_positions by positions_per_frame {
+    match search.advance(positions_per_frame) {
       :searching => _ = await Window.next_frame()
       :hopeless => return give(:hopeless)
       :found(moves) => {

@@ -8,6 +8,7 @@ import ./helpers/phones { Phone, Standing, large_enough, tightest }
 import ./rules/catalog { level_numbered }
 import ./rules/grid { Direction }
 import ./rules/solver { Search }
+import ./search_limit { max_positions }
 
 with test_tabs
 
@@ -139,7 +140,7 @@ test "the whole game stays in view through drawn taps, and then all the way to a
   phone.tap_in_place("Restart")
   phone.tap_in_place("Hint")
   var search = Search(start)
-  :found(route) = search.advance(50_000) else panic("desk {number} has no finish")
+  :found(route) = search.advance(max_positions) else panic("desk {number} has no finish")
   for move in route {
     phone.tap_in_place(pile_button(move.sheet))
     phone.tap_in_place("Slide {move.direction.name}")

@@ -1,7 +1,8 @@
 // "What went wrong?", which is asked about one position and lasts as long as the game stays there.
 import ./game
-import ./hints { effort_per_frame, patience }
+import ./hints
 import ./rules/inquest { Inquest, Verdict }
+import ./search_limit { max_positions, positions_per_frame }
 import ./stage
 
 var asked_at: game.Position? = none
@@ -25,9 +26,9 @@ pub fn ask() {
 action think() {
   restart if running
 
-  var inquest = Inquest(game.history.trail, game.level.par, effort_per_frame * patience)
+  var inquest = Inquest(game.history.trail, game.level.par, max_positions)
   while @is_asked and @found is none {
-    @found = inquest.advance(effort_per_frame)
+    @found = inquest.advance(positions_per_frame)
     if @found is not none { stage.show_reply() }
     _ = await Window.next_frame()
   }

@@ -1,9 +1,9 @@
 // "Warn me", which has the stapler check each position without being asked.
 import storage
 import ./game
-import ./hints { effort_per_frame, patience }
 import ./rules/lost { LostDesks }
 import ./rules/solver { Search }
+import ./search_limit { max_positions, positions_per_frame }
 
 live saved = storage.slot("warn-me", false)
 
@@ -11,9 +11,9 @@ pub live is_on = @saved.value
 
 pub fn set(is_wanted: Bool) { @saved.set(is_wanted) }
 
-// The player is in the middle of moving, so on a slow device this gives way sooner than a hint
-// does.
-const effort_per_look = 20
+// The player is in the middle of moving, so this also looks at the clock, and on a slow device
+// gives way sooner than a hint does.
+const positions_per_look = 20
 const time_per_frame = 8ms
 
 var lost = LostDesks()
@@ -39,13 +39,13 @@ task check {
   restart on game.position
 
   var search = Search(game.desk), resumed = Clock.monotonic()
-  for tried in 0..effort_per_frame * patience by effort_per_look {
-    if tried % effort_per_frame == 0 or Clock.monotonic() - resumed > time_per_frame {
+  for tried in 0..max_positions by positions_per_look {
+    if tried % positions_per_frame == 0 or Clock.monotonic() - resumed > time_per_frame {
       _ = await Window.next_frame()
       resumed = Clock.monotonic()
     }
 
-    match search.advance(effort_per_look) {
+    match search.advance(positions_per_look) {
       :searching => {}
       :found(_) => return
       :hopeless => return @lost.learn_from(search)

@@ -20,14 +20,14 @@ type Goal = finish | finish_within(Int)
 type Finding = untried | possible | impossible | in_doubt
 
 // The search that's under way, and how many more positions it may try.
-data Probe { entry: Int, is_for_par: Bool, search: Search, patience: Int }
+data Probe { entry: Int, is_for_par: Bool, search: Search, positions_left: Int }
 
 // Like a search, this can be put down and taken up again. The two lists have a finding for each
 // entry of the trail, up to the present one.
 pub type Inquest {
   pub readonly trail: Trail,
   pub readonly par: Int,
-  patience: Int,
+  max_positions: Int,
   for_par: List<Finding>,
   for_desk: List<Finding>,
   probe: Probe? = none,
@@ -64,12 +64,12 @@ spec fn is_fair(fate: Fate, trail: Trail, goal: Goal) -> Bool {
   }
 }
 
-// Each search gives up once it has tried `patience` positions.
-pub fn Inquest.new(trail: Trail, par: Int, patience: Int) -> Inquest {
+// Each search gives up once it has tried `max_positions`.
+pub fn Inquest.new(trail: Trail, par: Int, max_positions: Int) -> Inquest {
   claim result.trail == trail and result.par == par
 
   untried = List.filled(trail.at + 1, Finding.untried)
-  Inquest { trail, par, patience, for_par: untried, for_desk: untried }
+  Inquest { trail, par, max_positions, for_par: untried, for_desk: untried }
 }
 
 // Tries up to `effort` more positions, and returns none while there's more to do.
@@ -99,7 +99,7 @@ pub fn Inquest.advance(edit self, effort: Int) -> Verdict? {
   proof lost_stays_lost(@trail, :finish)
   var probe = @probe.take() else @next_probe() else return @verdict()
   (entry, moves) = (probe.entry, @trail.entries[probe.entry].play.desk.moves)
-  probe.patience -= effort
+  probe.positions_left -= effort
   match probe.search.advance(effort) {
     :found(route) => {
       @for_par[entry] = if moves + route.size <= @par { :possible } else { :impossible }
@@ -116,7 +116,7 @@ pub fn Inquest.advance(edit self, effort: Int) -> Verdict? {
         if probe.is_for_par { return none }
       }
 
-      if probe.patience > 0 {
+      if probe.positions_left > 0 {
         @probe = probe
       } else {
         if @for_par[entry] == :untried { @for_par[entry] = :in_doubt }
@@ -132,7 +132,7 @@ fn Inquest.next_probe(self) -> Probe? {
   for_par = next_to_try(@for_par)
   entry = try (for_par else next_to_try(@for_desk) else @last_resort())
   search = Search(@trail.entries[entry].play.desk)
-  Probe { entry, is_for_par: for_par is not none, search, patience: @patience }
+  Probe { entry, is_for_par: for_par is not none, search, positions_left: @max_positions }
 }
 
 // What's lost stays lost. So this begins at the present, and if that's lost, halves the untried

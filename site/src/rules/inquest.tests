@@ -4,10 +4,16 @@ import ./desk { Surface }
 import ./grid { Area, Direction, Square }
 import ./pile { Topic }
 import ../helpers/games { loses_desk_5_by_name, parse_moves }
+import ../search_limit { max_positions, positions_per_frame }
 import ../words { sheet_name }
 
-fn verdict_on(trail: Trail, par: Int, patience: Int = 50_000, effort: Int = 200) -> Verdict {
-  var inquest = Inquest(trail, par, patience)
+fn verdict_on(
+  trail: Trail,
+  par: Int,
+  limit: Int = max_positions,
+  effort: Int = positions_per_frame,
+) -> Verdict {
+  var inquest = Inquest(trail, par, limit)
   loop {
     if inquest.advance(effort) is some(verdict) { return verdict }
   }
@@ -120,18 +126,19 @@ fn expect_no_lie(fate: Fate, lost: Int?) {
 test "with little patience or memory it still ends, never lies, and leads where a hint can go on" (
   spots: [(Column, Row); 4],
   game: Game,
-  patience: u8,
+  extra_positions: u8,
   dropped: Pick,
 ) {
   set_time_limit(120s)
   (whole, par) = small_game(spots, game) else return
   var trail = copy whole
   for _ in 0..min(dropped, whole.at) { trail.drop_oldest() }
-  verdict = verdict_on(trail, par, patience: Int(patience) + 1, effort: 1)
+  limit = Int(extra_positions) + 1
+  verdict = verdict_on(trail, par, limit: limit, effort: 1)
   expect_no_lie(verdict.par, first_lost(trail, par))
   expect_no_lie(verdict.desk, first_lost(trail, no_limit))
   if verdict.way_back is :entry(entry) {
     var search = Search(trail.entries[entry].play.desk)
-    expect search.advance(Int(patience) + 1) is :found(_)
+    expect search.advance(limit) is :found(_)
   }
 }
