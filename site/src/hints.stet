@@ -26,7 +26,7 @@ pub action ask() {
   for _ in 0..max_positions by positions_per_frame {
     match search.advance(positions_per_frame) {
       :searching => _ = await Window.next_frame()
-      :hopeless => return give(:hopeless)
+      :hopeless(_) => return give(:hopeless)
       :found(moves) => {
         game.hold(moves[0].sheet)
         return give(:route(moves))

@@ -48,7 +48,7 @@ task check {
     match search.advance(positions_per_look) {
       :searching => {}
       :found(_) => return
-      :hopeless => return @lost.learn_from(search)
+      :hopeless(start) => return @lost.add(start)
     }
   }
 }

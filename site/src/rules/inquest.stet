@@ -1,10 +1,7 @@
 // Works out which moves of a game lost par and the desk, by asking the solver about its positions.
-import ./desk { Desk }
-import ./route { AnyRoute, Move, finishes, made }
+import ./goal { Goal, is_possible, lost_stays_lost }
 import ./solver { Search }
-import ./trail { Trail, follows }
-
-part proofs/inquest
+import ./trail { Trail }
 
 // What became of par, or of the desk. `lost_by` has the index in the trail of the move to blame.
 pub type Fate = kept | lost_by(Int) | lost_somewhere | unknown
@@ -13,8 +10,6 @@ pub type Fate = kept | lost_by(Int) | lost_somewhere | unknown
 pub type WayBack = needless | entry(Int) | restart_desk
 
 pub data Verdict { par: Fate, desk: Fate, way_back: WayBack }
-
-type Goal = finish | finish_within(Int)
 
 // Whether a goal can be had from a position.
 type Finding = untried | possible | impossible | in_doubt
@@ -36,15 +31,6 @@ pub type Inquest {
   claim if @probe is some(probe) {
     0 <= probe.entry <= @trail.at and probe.search.start() == @trail.entries[probe.entry].play.desk
   }
-
-spec fn meets(desk: Desk, route: [Move], goal: Goal) -> Bool {
-  finishes(desk, route) and if goal is :finish_within(par) { desk.moves + route.size <= par }
-}
-
-spec fn is_possible(trail: Trail, entry: Int, goal: Goal) -> Bool {
-  0 <= entry <= trail.at
-    and any route: AnyRoute { meets(trail.entries[entry].play.desk, route.moves, goal) }
-}
 
 spec fn are_true(findings: [Finding], trail: Trail, goal: Goal) -> Bool {
   findings.size == trail.at + 1 and every i, finding in findings {
@@ -105,7 +91,7 @@ pub fn Inquest.advance(edit self, effort: Int) -> Verdict? {
       @for_par[entry] = if moves + route.size <= @par { :possible } else { :impossible }
       @for_desk[entry] = :possible
     }
-    :hopeless => {
+    :hopeless(_) => {
       @for_par[entry] = :impossible
       @for_desk[entry] = :impossible
     }

@@ -1,6 +1,6 @@
 import ./brute_force { has_finish_within }
 import ./catalog { level_numbered }
-import ./desk { Surface }
+import ./desk { Desk, Surface }
 import ./grid { Area, Direction, Square }
 import ./pile { Topic }
 import ../helpers/games { loses_desk_5_by_name, parse_moves }

@@ -1,7 +1,8 @@
 // What the stapler is sure can't be finished, which is all that it may warn of.
 import ./desk { Desk }
-import ./route { AnyRoute, finishes, is_lost }
-import ./solver { Search }
+import ./goal { lost_stays_lost }
+import ./route { is_lost }
+import ./solver { LostDesk }
 import ./trail { Trail }
 
 pub type LostDesks { desks: Set<Desk> }
@@ -18,7 +19,7 @@ pub fn LostDesks.dooms(self, trail: Trail) -> Bool {
 
   for entry in reverse 0..=trail.at {
     if @desks.has(trail.entries[entry].play.desk) {
-      proof stays_lost(trail, entry, trail.at)
+      proof lost_stays_lost(trail, :finish)
       return true
     }
   }
@@ -26,11 +27,11 @@ pub fn LostDesks.dooms(self, trail: Trail) -> Bool {
   false
 }
 
-// Adds the desk that a search began from, if it has found that there's no finish.
-pub fn LostDesks.learn_from(edit self, search: Search) {
+pub fn LostDesks.add(edit self, lost: LostDesk) {
   claim every desk in old @desks { @has(desk) }
+  claim @has(lost.desk)
 
-  if search.lost_start() is some(desk) { _ = @desks.add(desk) }
+  _ = @desks.add(lost.desk)
 }
 
 // Adds a position that's doomed, so that it's still known once its trail has been changed.
@@ -39,19 +40,4 @@ pub fn LostDesks.keep_present(edit self, trail: Trail) {
   claim @has(trail.present().desk) == (old self).dooms(trail)
 
   if @dooms(trail) { _ = @desks.add(trail.present().desk) }
-}
-
-// A route from a position is also one from the position before it, with the move between in front.
-proof fn stays_lost(trail: Trail, from: Int, to: Int) {
-  require 0 <= from <= to < trail.entries.size and is_lost(trail.entries[from].play.desk)
-  claim is_lost(trail.entries[to].play.desk)
-  decreases to
-
-  if to == from { return }
-  stays_lost(trail, from, to - 1)
-  (before, after) = (trail.entries[to - 1].play, trail.entries[to])
-  move = after.move else return
-  prove every route: AnyRoute { not finishes(after.play.desk, route.moves) } by {
-    prove not finishes(before.desk, AnyRoute { moves: [move] + route.moves }.moves)
-  }
 }

@@ -8,7 +8,11 @@ import ./route { AnyRoute, Move, finishes, is_lost, is_shortest, made }
 
 part proofs/solver
 
-pub type Progress = searching | found(List<Move>) | hopeless
+// Only a search can make one, so whoever is given it knows that the desk can't be finished.
+pub type LostDesk { pub readonly desk: Desk }
+  claim is_lost(@desk)
+
+pub type Progress = searching | found(List<Move>) | hopeless(LostDesk)
 
 // Desks in the same position play out alike, however many bites it took to reach them.
 data Position { surface: Surface, sheets: List<Sheet>, things: List<Thing>, moves_since_bite: Int }
@@ -44,15 +48,11 @@ pub fn Search.new(start: Desk) -> Search {
 pub fn Search.advance(edit self, effort: Int) -> Progress {
   claim @start() == (old self).start()
   claim if result is :found(route) { is_shortest(@start(), route) }
-  claim if result is :hopeless {
-    every route: AnyRoute { not finishes(@start(), route.moves) }
-  }
-
-  claim if result is :hopeless { @lost_start() == @start() }
+  claim if result is :hopeless(lost) { lost.desk == @start() and is_lost(@start()) }
 
   for _ in 0..effort {
     proof frontier_bounds_routes(@tree)
-    next = copy @tree.frontier.peek() else return :hopeless
+    next = copy @tree.frontier.peek() else return :hopeless(LostDesk { desk: @tree.start })
     if @tree.nodes[next.node].desk.outcome() == :finished {
       proof heap_root_is_minimum(@tree.frontier.items(), is_more_promising)
       return :found(@tree.route_to(next.node))
@@ -62,14 +62,6 @@ pub fn Search.advance(edit self, effort: Int) -> Progress {
   }
 
   :searching
-}
-
-// The desk that the search began from, once it has found that to be hopeless.
-pub fn Search.lost_start(self) -> Desk? {
-  claim if result is some(desk) { desk == @start() and is_lost(desk) }
-
-  proof frontier_bounds_routes(@tree)
-  if @tree.frontier.peek() is none { @tree.start } else { none }
 }
 
 // Whether the search has already gone far enough to show that no game ends within `moves` in all.

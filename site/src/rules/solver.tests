@@ -35,7 +35,7 @@ fn expect_agreement(start: Desk) {
   var search = Search(start)
   match search.advance(1_000_000) {
     :searching => panic("a desk this small can't take so long")
-    :hopeless => expect fewest_moves_by_brute_force(start) is none
+    :hopeless(_) => expect fewest_moves_by_brute_force(start) is none
     :found(route) => {
       var desk = start
       for move in route {
@@ -112,5 +112,5 @@ test "a desk is hopeless if the menu can never leave the jaws" {
   papers = [page(:budget, Spot { x: 2, y: 0 }), page(:budget, Spot { x: 2, y: 1 }), menu]
   var search = Search(Desk.lay_out(surface, papers, []) else panic("no room"))
   expect search.advance(1) == :searching
-  expect search.advance(1000) == :hopeless
+  expect search.advance(1000) is :hopeless(_)
 }

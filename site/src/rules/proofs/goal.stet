@@ -1,4 +1,4 @@
-part of inquest
+part of goal
 
 // Why what's lost stays lost. A route from a position is also one from the position before it, once
 // the move between them is put in front.
@@ -29,7 +29,7 @@ proof fn was_possible_all_along(trail: Trail, entry: Int, goal: Goal) {
   was_possible_all_along(trail, entry - 1, goal)
 }
 
-proof fn lost_stays_lost(trail: Trail, goal: Goal) {
+pub proof fn lost_stays_lost(trail: Trail, goal: Goal) {
   claim every entry in 0..=trail.at {
     if is_possible(trail, entry, goal) {
       every earlier in 0..=entry { is_possible(trail, earlier, goal) }
