@@ -1,8 +1,8 @@
 // The game that's being played, and everything that the player can do to it.
 import router
 import ./progress
+import ./recent
 import ./rules/catalog { DeskNumber, last_desk, level_numbered }
-import ./rules/desk { Refusal }
 import ./rules/grid { Direction }
 import ./rules/history { History }
 import ./sounds
@@ -32,9 +32,6 @@ var jumps = 0
 pub data Position { jumps: Int, moves: Int }
 
 pub live position = Position { jumps: @jumps, moves: @desk.moves }
-
-// Why the latest try at a move failed, until something else happens.
-pub var refusal: Refusal? = none
 
 // Whether the latest change was a move that ended in a bite. Undoing back to a bite isn't one.
 pub var has_just_bitten = false
@@ -79,8 +76,8 @@ pub fn touch(sheet: Int) {
 // Returns false if something was in the way.
 pub fn slide(direction: Direction) -> ignorable Bool {
   @history.slide(@held, direction) catch why {
-    if @refusal is none { sounds.refused() }  // A drag goes on trying, and once is enough.
-    @refusal = why
+    if recent.refusal is none { sounds.refused() }  // A drag goes on trying, and once is enough.
+    recent.note(:move_refused(why))
     return false
   }
 
@@ -116,9 +113,7 @@ fn note_jump() {
   note_change()
 }
 
-pub fn forget_refusal() { @refusal = none }
-
 fn note_change() {
-  forget_refusal()
+  recent.note(:game_changed)
   @version += 1
 }

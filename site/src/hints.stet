@@ -1,21 +1,17 @@
 // Hints, which the solver works out from wherever the game stands.
 import ./game
+import ./recent
 import ./remarks { Advice }
 import ./rules/grid { Direction }
 import ./rules/solver { Search }
 import ./search_limit { max_positions, positions_per_frame }
 import ./stage
 
-// Advice is only good for the version of the game that it was given for.
-var latest: (Int, Advice)? = none
-
-pub live advice: Advice? = if @latest is some((version, given)) and version == game.version {
-  given
+pub live arrow: Direction? = if recent.hint is some(:route(moves)) {
+  moves[0].direction
 } else {
   none
 }
-
-pub live arrow: Direction? = if @advice is some(:route(moves)) { moves[0].direction } else { none }
 
 pub action ask() {
   restart if running
@@ -34,16 +30,13 @@ pub action ask() {
     }
 
     // The player has gone on without waiting.
-    if @advice is none { return }
+    if recent.hint is none { return }
   }
 
   give(:stumped)
 }
 
-pub fn dismiss() { @latest = none }
-
-fn give(take given: Advice) {
-  game.forget_refusal()  // Or the stapler would go on explaining that instead.
-  @latest = (game.version, given)
+fn give(take advice: Advice) {
+  recent.note(:hint_given(advice))
   stage.show_reply()
 }

@@ -1,6 +1,6 @@
 // "What went wrong?", which is asked about one position and lasts as long as the game stays there.
 import ./game
-import ./hints
+import ./recent
 import ./rules/inquest { Inquest, Verdict }
 import ./search_limit { max_positions, positions_per_frame }
 import ./stage
@@ -13,9 +13,10 @@ pub live is_asked = @asked_at == game.position
 // This is none while the stapler is thinking.
 pub live verdict: Verdict? = if @is_asked { @found } else { none }
 
+pub live has_way_back = @verdict is some(verdict) and verdict.way_back != :needless
+
 pub fn ask() {
-  hints.dismiss()
-  game.forget_refusal()
+  recent.note(:question_asked)
   stage.show_reply()
   if @is_asked { return }
   @asked_at = game.position

@@ -26,7 +26,7 @@ pub table excuse(refusal: Refusal) -> Str {
   :against_paper   => "Mugs and erasers can't be shoved onto paper. It doesn't count as a move."
 }
 
-pub fn remark(level: Level, play: Play) -> Text {
+pub fn chatter(level: Level, play: Play) -> Text {
   if play.bite is some(bite) { return bite_remark(play.desk, bite) }
   bites = play.desk.moves / moves_per_bite
   if bites == 0 { level.greeting } else { small_talk[(level.title.size + bites) % small_talk.size] }
@@ -63,7 +63,7 @@ pub fn damage(desk: Desk) -> Text {
   "I've stapled {names[0]} to {names[1..].join(" and ")}."
 }
 
-pub fn verdict(level: Level, moves: Int) -> Text {
+pub fn score(level: Level, moves: Int) -> Text {
   if moves <= level.par {
     return "{moves} moves, and it can't be done in fewer. I almost felt something."
   }

@@ -19,7 +19,7 @@ data Pin { pointer: Int, layout: Layout, heights: Heights }
 var pin: Pin? = none
 
 pub live layout = @pin?.layout
-  else Layout { is_hushed: hush.is_on, is_desk_grown: not speech.has_words }
+  else Layout { is_hushed: hush.is_on, is_desk_grown: not speech.contents.has_words() }
 
 pub live is_pinned = @pin is not none
 pub live pinned_heights = @pin?.heights
@@ -52,7 +52,7 @@ task scroll_back_for_reply {
   run while @owes_reply_a_view and not @is_pinned
 
   await next_draw()
-  if speech.is_replying {
+  if speech.contents.is_reply() {
     document.element(".desk-place").scroll_into_view(block: :nearest)
   }
 
