@@ -38,7 +38,7 @@ view Page() {
           <Board
             key={game.number}
             play={game.play}
-            held={game.held}
+            picked={game.picked}
             hint={hints.arrow}
             is_biting={game.has_just_bitten}
             on.pointerdown={dragging.grab(event)}

@@ -46,8 +46,8 @@ pub fn press(event: KeyEvent) {
   chosen = @listener.press(event, commands + habits) else return
   match chosen {
     :slide(direction) => game.slide(direction)
-    :next_sheet => game.hold((game.held - 1).floor_mod(game.desk.sheets.size))
-    :previous_sheet => game.hold((game.held + 1) % game.desk.sheets.size)
+    :next_sheet => game.pick((game.picked - 1).floor_mod(game.desk.sheets.size), :by_name)
+    :previous_sheet => game.pick((game.picked + 1) % game.desk.sheets.size, :by_name)
     :undo => game.undo()
     :redo => game.redo()
     :restart_desk => game.restart_desk()

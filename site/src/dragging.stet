@@ -22,8 +22,9 @@ pub fn grab(event: PointerEvent) {
   stage.pin_under(event.id)  // This comes first, since picking a sheet dismisses a hint.
 
   // A sheet that was picked from the list can be dragged out from under the others.
-  is_on_held = bundle_covers(game.desk.sheets, game.desk.sheets[game.held].bundle, anchor.square())
-  if not (game.is_dug_out and is_on_held) { game.touch(top) }
+  is_on_picked =
+    bundle_covers(game.desk.sheets, game.desk.sheets[game.picked].bundle, anchor.square())
+  if not (game.picking == :by_name and is_on_picked) { game.pick(top, :by_place) }
   @grip = Grip { pointer: event.id, anchor, version: game.version, placing: Placing.now() }
 }
 
@@ -78,7 +79,7 @@ fn slide_first_that_fits(directions: [Direction]) -> Direction? {
 // A tap picks the top sheet, even over one that was dug out.
 pub fn release(event: PointerEvent) {
   if grip_of(event) is some(grip) and not grip.has_pulled {
-    if game.desk.layers_at(grip.anchor.square()).last() is some(top) { game.touch(top) }
+    if game.desk.layers_at(grip.anchor.square()).last() is some(top) { game.pick(top, :by_place) }
   }
 
   let_go(event)

@@ -17,10 +17,13 @@ pub var level = level_numbered(@number)
 pub var history = History(@level.start)
 
 // The position in the pile of the sheet that the arrow keys slide.
-pub var held = @level.start.sheets.size - 1
+pub var picked = @level.start.sheets.size - 1
 
-// Whether that sheet was picked by name, and not by pointing at the desk.
-pub var is_dug_out = false
+// A sheet is picked by its name in the pile, as a key or a hint also does, or by its place on the
+// desk. Only the first lets it be dragged out from under other sheets.
+pub type Picking = by_name | by_place
+
+pub var picking = Picking.by_place
 
 // This goes up with every change to the game.
 pub var version = 0
@@ -54,7 +57,7 @@ fn open(wanted: DeskNumber) {
   @number = wanted
   @level = level_numbered(wanted)
   @history = History(@level.start)
-  touch(@level.start.sheets.size - 1)
+  pick(@level.start.sheets.size - 1, :by_place)
   note_jump()
 }
 
@@ -62,20 +65,15 @@ pub fn go_to_next_desk() {
   if @can_go_on { router.push("?desk={@number + 1}") }
 }
 
-pub fn hold(sheet: Int) {
-  @held = sheet
-  @is_dug_out = true
+pub fn pick(sheet: Int, how: Picking) {
+  @picked = sheet
+  @picking = how
   note_change()
-}
-
-pub fn touch(sheet: Int) {
-  hold(sheet)
-  @is_dug_out = false
 }
 
 // Returns false if something was in the way.
 pub fn slide(direction: Direction) -> ignorable Bool {
-  @history.slide(@held, direction) catch why {
+  @history.slide(@picked, direction) catch why {
     if recent.refusal is none { sounds.refused() }  // A drag goes on trying, and once is enough.
     recent.note(:move_refused(why))
     return false

@@ -24,7 +24,7 @@ pub action ask() {
       :searching => _ = await Window.next_frame()
       :hopeless(_) => return give(:hopeless)
       :found(moves) => {
-        game.hold(moves[0].sheet)
+        game.pick(moves[0].sheet, :by_name)
         return give(:route(moves))
       }
     }

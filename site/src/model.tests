@@ -28,14 +28,14 @@ data Position {
 data Model {
   level: Level,
   now: Position,
-  held: Int,
+  picked: Int,
   past: List<Position> = [],
   future: List<Position> = [],
   best: Int? = none,
 }
 
 fn Model.new(level: Level) -> Model {
-  Model { level, now: Position { desk: level.start }, held: level.start.sheets.size - 1 }
+  Model { level, now: Position { desk: level.start }, picked: level.start.sheets.size - 1 }
 }
 
 fn Model.go_to(edit self, take next: Position) {
@@ -44,7 +44,7 @@ fn Model.go_to(edit self, take next: Position) {
 }
 
 fn Model.slide(edit self, direction: Direction) {
-  desk = @now.desk.after(@held, direction) catch _ { return }
+  desk = @now.desk.after(@picked, direction) catch _ { return }
   var staples = copy @now.staples
   jaws = desk.surface.jaws
   if desk.moves % 3 == 0 and desk.sheets.find_last_where(it => it.area.covers(jaws)) is some(top) {
@@ -53,7 +53,7 @@ fn Model.slide(edit self, direction: Direction) {
   }
 
   if desk.outcome() == :finished { @best = min(desk.moves, @best else desk.moves) }
-  var line = "{desk.moves}. {names(desk)[@held]} {direction.name}"
+  var line = "{desk.moves}. {names(desk)[@picked]} {direction.name}"
   if desk.moves % 3 == 0 { line.add(" Bit {caught(desk)}.") }
   @go_to(Position { desk, staples, line })
 }
@@ -185,7 +185,7 @@ fn expect_drawing(tab: BrowserTab, model: Model) {
     == standing.filter(it => it.kind == :eraser).map(it => square(it.square.x, it.square.y))
 
   if desk.outcome() == :playing {
-    expect drawn(tab, grid, ".highlight") == [frame_of(bundle_of(desk, desk.sheets[model.held]))]
+    expect drawn(tab, grid, ".highlight") == [frame_of(bundle_of(desk, desk.sheets[model.picked]))]
     expect tab.texts(css(".jaws")) == ["{3 - desk.moves % 3}"]
   } else {
     expect tab.count(css(".highlight, .jaws text")) == 0
@@ -213,7 +213,7 @@ fn expect_panel(tab: BrowserTab, model: Model) {
     stapled = if bundle_of(desk, sheet).size > 1 { " stapled" } else { "" }
     caught = if sheet.area.covers(desk.surface.jaws) { " in the jaws" } else { "" }
     rows.push("{name}{stapled}{caught}")
-    if sheet.bundle == desk.sheets[model.held].bundle { picked.push(name) }
+    if sheet.bundle == desk.sheets[model.picked].bundle { picked.push(name) }
   }
 
   expect tab.texts(css(".layers li")) == rows
@@ -250,9 +250,9 @@ type Step =
   | choose(Int)
 
 fn slide_on_both(tab: BrowserTab, edit model: Model, sheet: Int, direction: Direction) {
-  if sheet != model.held {
+  if sheet != model.picked {
     tab.click(css(".layers li:nth-last-child({sheet + 1}) button"))
-    model.held = sheet
+    model.picked = sheet
   }
 
   tab.press(direction.name)
@@ -262,7 +262,7 @@ fn slide_on_both(tab: BrowserTab, edit model: Model, sheet: Int, direction: Dire
 
 fn take_step(tab: BrowserTab, edit model: Model, step: Step) {
   match step {
-    :slide(direction) => return slide_on_both(tab, edit model, copy model.held, direction)
+    :slide(direction) => return slide_on_both(tab, edit model, copy model.picked, direction)
     :wander(sheet, first, second, third) => {
       for direction in [first, second, third] { slide_on_both(tab, edit model, sheet, direction) }
       return

@@ -137,9 +137,9 @@ fn draw_rounds(edit rng: Rng, opening: Str) -> List<Step> {
 }
 
 // `entry` is the one to choose, if it's that step.
-fn Step.take_in(self, edit history: History, start: Desk, held: Int, entry: Int) {
+fn Step.take_in(self, edit history: History, start: Desk, sheet: Int, entry: Int) {
   match self {
-    :slide(direction) => history.slide(held, direction) catch _ {}
+    :slide(direction) => history.slide(sheet, direction) catch _ {}
     :undo => _ = history.undo()
     :redo => _ = history.redo()
     :restart_desk => if history.trail.at > 0 { history.restart_from(start) }

@@ -22,8 +22,8 @@ view Layer(desk: Desk, position: Int) {
 
   <button
     class="plain topic-{@sheet.topic.name}"
-    aria-pressed={are_joined(desk.sheets, position, game.held)}
-    on.click={game.hold(position)}
+    aria-pressed={are_joined(desk.sheets, position, game.picked)}
+    on.click={game.pick(position, :by_name)}
   >
     <span class="name">{sheet_name(desk, position)}</span>
     if @is_stapled {

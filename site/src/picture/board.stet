@@ -10,7 +10,7 @@ import ./stamp { Stamp }
 import ./stapler { Anvil, Stapler }
 import ./things { Clutter }
 
-pub view Board(play: Play, held: Int, hint: Direction?, is_biting: Bool, ...svg) {
+pub view Board(play: Play, picked: Int, hint: Direction?, is_biting: Bool, ...svg) {
   live surface = play.desk.surface
 
   <svg
@@ -31,13 +31,15 @@ pub view Board(play: Play, held: Int, hint: Direction?, is_biting: Bool, ...svg)
       />
     }
     for i, sheet in play.desk.sheets key i { <HiddenEdge sheet={sheet} position={i}/> }
-    if play.desk.outcome() == :playing { <Highlight key={held} desk={play.desk} held={held}/> }
+    if play.desk.outcome() == :playing {
+      <Highlight key={picked} desk={play.desk} picked={picked}/>
+    }
     for i, thing in play.desk.things key i {
       <Clutter thing={thing} has_fallen={not @surface.area().covers(thing.square)}/>
     }
     <Stapler desk={play.desk} is_biting={is_biting}/>
     if hint is some(direction) {
-      <Arrow area={play.desk.sheets[held].area} direction={direction}/>
+      <Arrow area={play.desk.sheets[picked].area} direction={direction}/>
     }
     if play.desk.outcome() != :playing {
       <Stamp outcome={play.desk.outcome()} surface={@surface}/>
@@ -56,9 +58,9 @@ view Desktop(surface: Surface) {
   for y in 1..surface.height { <path class="grid" d="M0 {y * unit} H{@width}"/> }
 }
 
-view Highlight(desk: Desk, held: Int) {
-  live area = desk.sheets[held].area
-  live path = outline(desk, held)
+view Highlight(desk: Desk, picked: Int) {
+  live area = desk.sheets[picked].area
+  live path = outline(desk, picked)
 
   <g class="highlight" style.translate="{@area.x * unit}px {@area.y * unit}px">
     <path class="halo" d={@path}/>

@@ -4,10 +4,10 @@ import ../rules/grid { Direction, Square }
 import ../rules/pile { bundle_covers }
 import ./scale { unit }
 
-// An SVG path round the sheet at `held` and all that's stapled to it. It's measured from that
+// An SVG path round the sheet at `picked` and all that's stapled to it. It's measured from that
 // sheet's corner, so it stays the same while the bundle slides.
-pub fn outline(desk: Desk, held: Int) -> Text {
-  sheet = desk.sheets[held]
+pub fn outline(desk: Desk, picked: Int) -> Text {
+  sheet = desk.sheets[picked]
   var path = ""
   for y in 0..desk.surface.height {
     for x in 0..desk.surface.width {

@@ -179,16 +179,16 @@ pub fn Desk.pieces(self, topic: Topic) -> Int {
   Set.of(@sheets.filter(sheet => sheet.topic == topic).map(sheet => sheet.bundle)).size
 }
 
-// Makes a move: slides the sheet at position `held` in the pile, with all that's stapled to it.
+// Makes a move: slides the sheet at position `picked` in the pile, with all that's stapled to it.
 // It fails with a Refusal if something is in the way, and then it isn't a move.
-pub fn Desk.after(self, held: Int, direction: Direction) -> Desk {
-  require 0 <= held < @sheets.size
+pub fn Desk.after(self, picked: Int, direction: Direction) -> Desk {
+  require 0 <= picked < @sheets.size
   claim if succeeds { result.moves == @moves + 1 and result.surface == @surface }
 
-  // The pile keeps its order. The held bundle moves one square, and every other sheet stays.
+  // The pile keeps its order. The picked bundle moves one square, and every other sheet stays.
   claim if succeeds {
     result.sheets.size == @sheets.size and every i, sheet in @sheets {
-      area = if are_joined(@sheets, i, held) { sheet.area.step(direction) } else { sheet.area }
+      area = if are_joined(@sheets, i, picked) { sheet.area.step(direction) } else { sheet.area }
       result.sheets[i].topic == sheet.topic and result.sheets[i].area == area
     }
   }
@@ -229,12 +229,14 @@ pub fn Desk.after(self, held: Int, direction: Direction) -> Desk {
 
   // A move is only refused for a reason.
   spec has_room = every sheet in @sheets {
-    if sheet.bundle == @sheets[held].bundle { @surface.area().contains(sheet.area.step(direction)) }
+    if sheet.bundle == @sheets[picked].bundle {
+      @surface.area().contains(sheet.area.step(direction))
+    }
   }
 
-  spec pushed = shoved(@things, @sheets, @sheets[held].bundle, direction)
+  spec pushed = shoved(@things, @sheets, @sheets[picked].bundle, direction)
   spec can_shove = every thing in pushed {
-    has_footing(@surface, slid(@sheets, @sheets[held].bundle, direction), thing)
+    has_footing(@surface, slid(@sheets, @sheets[picked].bundle, direction), thing)
   }
 
   claim succeeds == (@outcome() == :playing and has_room and can_shove)
@@ -248,15 +250,17 @@ pub fn Desk.after(self, held: Int, direction: Direction) -> Desk {
       :mug_at_edge => any it in pushed { it.kind == :mug and not @surface.area().covers(it.square) }
       :against_stapler => any it in pushed { @surface.stapler().covers(it.square) }
       :against_paper => any it in pushed {
-        any sheet in slid(@sheets, @sheets[held].bundle, direction) { sheet.area.covers(it.square) }
+        any sheet in slid(@sheets, @sheets[picked].bundle, direction) {
+          sheet.area.covers(it.square)
+        }
       }
     }
   }
 
   if @outcome() != :playing { fail Refusal.game_over }
-  moved = slid(@sheets, @sheets[held].bundle, direction)
+  moved = slid(@sheets, @sheets[picked].bundle, direction)
   if not @surface.holds(moved) { fail Refusal.edge }
-  things = shoved(@things, @sheets, @sheets[held].bundle, direction)
+  things = shoved(@things, @sheets, @sheets[picked].bundle, direction)
   if clutter_refusal(@surface, moved, things) is some(refusal) { fail refusal }
   sheets = if @moves_until_bite() == 1 { bitten(moved, @surface.jaws) } else { moved }
   Desk { surface: @surface, sheets, things, moves: @moves + 1 }

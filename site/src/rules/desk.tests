@@ -10,7 +10,7 @@ fn desk_of(papers: [(Topic, Area)], things: [Thing] = []) -> Desk {
 
 fn play(start: Desk, moves: [(Int, Direction)]) -> Desk {
   var desk = start
-  for (held, direction) in moves { desk = desk.after(held, direction) }
+  for (picked, direction) in moves { desk = desk.after(picked, direction) }
   desk
 }
 

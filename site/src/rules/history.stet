@@ -28,14 +28,14 @@ pub fn History.can_redo(self) -> Bool {
 }
 
 // Makes a move, or fails with the desk's Refusal.
-pub fn History.slide(edit self, held: Int, direction: Direction) {
-  require 0 <= held < @trail.present().desk.sheets.size
+pub fn History.slide(edit self, picked: Int, direction: Direction) {
+  require 0 <= picked < @trail.present().desk.sheets.size
   claim if fails { self == old self }
   claim if succeeds {
-    @trail.present() == (old @trail).present().after(held, direction)
+    @trail.present() == (old @trail).present().after(picked, direction)
   }
 
-  @trail.slide(held, direction)
+  @trail.slide(picked, direction)
   @note_new_step()
 }
 

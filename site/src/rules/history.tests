@@ -19,9 +19,9 @@ test "Undo, Redo and the trail go where a plain list of steps does" (
   var model = undo.History<Play>.new(max_steps: limit), play = Play(start)
   for step in steps {
     match step {
-      :slide(held, direction) => {
-        history.slide(held, direction) catch _ {}
-        model.change(edit play, it => it = it.after(held, direction)) catch _ {}
+      :slide(picked, direction) => {
+        history.slide(picked, direction) catch _ {}
+        model.change(edit play, it => it = it.after(picked, direction)) catch _ {}
       }
       :undo => expect history.undo() == model.undo(edit play)
       :redo => expect history.redo() == model.redo(edit play)

@@ -23,10 +23,10 @@ pub fn Play.new(desk: Desk) -> Play {
 }
 
 // Makes a move, or fails with the desk's Refusal.
-pub fn Play.after(self, held: Int, direction: Direction) -> Play {
-  require 0 <= held < @desk.sheets.size
-  claim if succeeds { result.desk == @desk.after(held, direction) }
-  claim if fails why { @desk.after(held, direction) fails why }
+pub fn Play.after(self, picked: Int, direction: Direction) -> Play {
+  require 0 <= picked < @desk.sheets.size
+  claim if succeeds { result.desk == @desk.after(picked, direction) }
+  claim if fails why { @desk.after(picked, direction) fails why }
 
   // A bite is told as it happened.
   claim if succeeds { (result.bite is not none) == (result.desk.moves % 3 == 0) }
@@ -69,7 +69,7 @@ pub fn Play.after(self, held: Int, direction: Direction) -> Play {
     }
   }
 
-  desk = @desk.after(held, direction)
+  desk = @desk.after(picked, direction)
   if @desk.moves_until_bite() > 1 { return Play { desk, staples: @staples } }
   layers = desk.layers_at(desk.surface.jaws)
   prove every i in 0..desk.sheets.size { layers.has(i) == is_in_jaws(desk, i) }

@@ -5,7 +5,7 @@ const start = level("", "", plan: [".....", ".X...", ".....", "....."], papers: 
 
 fn played(moves: [(Int, Direction)]) -> Play {
   var play = Play(start)
-  for (held, direction) in moves { play = play.after(held, direction) }
+  for (picked, direction) in moves { play = play.after(picked, direction) }
   play
 }
 

@@ -133,7 +133,7 @@ fn Tree.route_to(self, last: Int) -> List<Move> {
   route
 }
 
-// One sheet stands for each bundle, since it makes no difference which of them is held.
+// One sheet stands for each bundle, since it makes no difference which of them is picked.
 fn possible_moves(desk: Desk) -> List<Move> {
   claim every sheet in 0..desk.sheets.size {
     every direction: Direction {

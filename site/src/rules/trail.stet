@@ -30,20 +30,20 @@ pub fn Trail.new(start: Desk) -> Trail {
 pub fn Trail.present(self) -> read Play { @entries[@at].play }
 
 // Makes a move in place of any that were undone, or fails with the desk's Refusal.
-pub fn Trail.slide(edit self, held: Int, direction: Direction) {
-  require 0 <= held < @present().desk.sheets.size
-  claim succeeds == ((old self).present().after(held, direction) succeeds)
+pub fn Trail.slide(edit self, picked: Int, direction: Direction) {
+  require 0 <= picked < @present().desk.sheets.size
+  claim succeeds == ((old self).present().after(picked, direction) succeeds)
   claim if fails { self == old self }
   claim if succeeds {
     @at == old @at + 1
       and @entries.size == @at + 1
-      and @entries[@at].move == Move { sheet: held, direction }
+      and @entries[@at].move == Move { sheet: picked, direction }
       and every i in 0..@at { @entries[i] == (old @entries)[i] }
   }
 
-  play = @present().after(held, direction)
+  play = @present().after(picked, direction)
   @entries.truncate(@at + 1)
-  @entries.push(Entry { play, move: Move { sheet: held, direction } })
+  @entries.push(Entry { play, move: Move { sheet: picked, direction } })
   @at += 1
 }
 

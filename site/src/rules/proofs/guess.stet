@@ -101,12 +101,12 @@ spec fn is_unspoiled(sheets: [Sheet]) -> Bool {
 }
 
 // All that the proof needs to know of a slide: one bundle comes at most one step nearer.
-spec fn is_slide(before: [Sheet], after: [Sheet], jaws: Square, held: Int) -> Bool {
-  0 <= held < before.size and after.size == before.size and every i in 0..before.size {
+spec fn is_slide(before: [Sheet], after: [Sheet], jaws: Square, picked: Int) -> Bool {
+  0 <= picked < before.size and after.size == before.size and every i in 0..before.size {
     (from, to) = (distance(before[i].area, jaws), distance(after[i].area, jaws))
     after[i].topic == before[i].topic
       and after[i].bundle == before[i].bundle
-      and if before[i].bundle == before[held].bundle { from <= to + 1 } else { from == to }
+      and if before[i].bundle == before[picked].bundle { from <= to + 1 } else { from == to }
   }
 }
 
@@ -126,8 +126,8 @@ spec fn is_bite(before: [Sheet], after: [Sheet], jaws: Square) -> Bool {
     }
 }
 
-proof fn slide_keeps_reports(before: [Sheet], after: [Sheet], jaws: Square, held: Int) {
-  require is_slide(before, after, jaws, held)
+proof fn slide_keeps_reports(before: [Sheet], after: [Sheet], jaws: Square, picked: Int) {
+  require is_slide(before, after, jaws, picked)
   claim every topic: Topic { is_scattered(after, topic) == is_scattered(before, topic) }
 }
 
@@ -135,34 +135,36 @@ proof fn slide_saves_one_step(
   before: [Sheet],
   after: [Sheet],
   jaws: Square,
-  held: Int,
+  picked: Int,
   count: Int,
 ) {
-  require is_slide(before, after, jaws, held) and is_unspoiled(before) and 0 <= count <= before.size
+  require is_slide(before, after, jaws, picked)
+    and is_unspoiled(before)
+    and 0 <= count <= before.size
 
-  spec is_counted = any i in 0..count { before[i].bundle == before[held].bundle }
-  spec saving = if is_counted and is_scattered(before, before[held].topic) { 1 } else { 0 }
+  spec is_counted = any i in 0..count { before[i].bundle == before[picked].bundle }
+  spec saving = if is_counted and is_scattered(before, before[picked].topic) { 1 } else { 0 }
   claim travel(before, jaws, count) <= travel(after, jaws, count) + saving
 
   if count > 0 {
     last = count - 1
-    slide_saves_one_step(before, after, jaws, held, last)
-    slide_keeps_reports(before, after, jaws, held)
-    step = if before[last].bundle == before[held].bundle { 1 } else { 0 }
+    slide_saves_one_step(before, after, jaws, picked, last)
+    slide_keeps_reports(before, after, jaws, picked)
+    step = if before[last].bundle == before[picked].bundle { 1 } else { 0 }
     prove nearest(before, jaws, last, before.size) <= nearest(after, jaws, last, after.size) + step
   }
 }
 
 // A slide brings a bundle nearer or takes a set out of the jaws, and only one of those counts.
-proof fn slide_saves_one(before: [Sheet], after: [Sheet], jaws: Square, held: Int) {
-  require is_slide(before, after, jaws, held) and is_unspoiled(before)
+proof fn slide_saves_one(before: [Sheet], after: [Sheet], jaws: Square, picked: Int) {
+  require is_slide(before, after, jaws, picked) and is_unspoiled(before)
   claim reports_left(after) == reports_left(before)
   claim slides_left(before, jaws) <= slides_left(after, jaws) + 1
 
-  slide_keeps_reports(before, after, jaws, held)
-  slide_saves_one_step(before, after, jaws, held, before.size)
+  slide_keeps_reports(before, after, jaws, picked)
+  slide_saves_one_step(before, after, jaws, picked, before.size)
   prove every topic: Topic {
-    if topic != before[held].topic { is_over(after, jaws, topic) == is_over(before, jaws, topic) }
+    if topic != before[picked].topic { is_over(after, jaws, topic) == is_over(before, jaws, topic) }
   }
 }
 
