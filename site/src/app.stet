@@ -23,10 +23,10 @@ view Page() {
   <div
     class="office"
     class.hushed={stage.layout.is_hushed}
-    class.pinned={stage.is_pinned}
+    class.pinned={dragging.is_holding}
     style.--aspect={@aspect}
-    style.--pinned-bubble={stage.pinned_heights?.bubble}
-    style.--pinned-panel={stage.pinned_heights?.panel}
+    style.--pinned-bubble={dragging.pinned?.bubble_height}
+    style.--pinned-panel={dragging.pinned?.panel_height}
     on.keydown={commands.press(event)}
   >
     <title>"{game.level.title} · The Bored Stapler"</title>
@@ -43,7 +43,10 @@ view Page() {
             is_biting={game.has_just_bitten}
             on.pointerdown={dragging.grab(event)}
             on.pointermove={dragging.pull(event)}
-            on.pointerup={dragging.release(event)}
+            on.pointerup={
+              dragging.pick_if_tapped(event)
+              dragging.let_go(event)
+            }
             on.pointercancel={dragging.let_go(event)}
             on.lostpointercapture={if event.target_is_self { dragging.let_go(event) }}
           />

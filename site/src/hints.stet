@@ -4,8 +4,8 @@ import ./recent
 import ./remarks { Advice }
 import ./rules/grid { Direction }
 import ./rules/solver { Search }
+import ./scrolling
 import ./search_limit { max_positions, positions_per_frame }
-import ./stage
 
 pub live arrow: Direction? = if recent.hint is some(:route(moves)) {
   moves[0].direction
@@ -38,5 +38,5 @@ pub action ask() {
 
 fn give(take advice: Advice) {
   recent.note(:hint_given(advice))
-  stage.show_reply()
+  scrolling.show_reply()
 }

@@ -2,8 +2,8 @@
 import ./game
 import ./recent
 import ./rules/inquest { Inquest, Verdict }
+import ./scrolling
 import ./search_limit { max_positions, positions_per_frame }
-import ./stage
 
 var asked_at: game.Position? = none
 var found: Verdict? = none
@@ -17,7 +17,7 @@ pub live has_way_back = @verdict is some(verdict) and verdict.way_back != :needl
 
 pub fn ask() {
   recent.note(:question_asked)
-  stage.show_reply()
+  scrolling.show_reply()
   if @is_asked { return }
   @asked_at = game.position
   @found = none
@@ -30,7 +30,7 @@ action think() {
   var inquest = Inquest(game.history.trail, game.level.par, max_positions)
   while @is_asked and @found is none {
     @found = inquest.advance(positions_per_frame)
-    if @found is not none { stage.show_reply() }
+    if @found is not none { scrolling.show_reply() }
     _ = await Window.next_frame()
   }
 }

@@ -2,10 +2,10 @@
 import browser
 import icons { Icon }
 import page
+import ../dragging
 import ../game
 import ../question
 import ../rules/trail { Entry }
-import ../stage
 import ../words { bitten_names, move_name }
 
 // A wide window has room to show the trail all the time, and ignores this.
@@ -29,7 +29,7 @@ fn close() {
 
 // The page scrolls to whatever gets the focus, which it mustn't while a sheet is held.
 fn focus(id: Str) {
-  if not stage.is_pinned { Window.focus(id) }
+  if not dragging.is_holding { Window.focus(id) }
 }
 
 // This scrolls the list alone. If the page moved too, so would the desk, under a drag.
