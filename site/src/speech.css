@@ -1,4 +1,4 @@
-/* The bubble has room for its longest line, so the desk doesn't jump under a drag. */
+/* The bubble has room for its longest line, so the desk and the buttons stay put between moves. */
 .speech {
   --fill: var(--card);
   --edge: light-dark(#3a2f28, #8b7d70);
@@ -52,6 +52,7 @@ strong { color: var(--edge); font-family: var(--font-heading); }
   .crowded .ending button { white-space: nowrap; width: auto; }
 }
 
+/* app.css gives the bubble more room at the same width, so change both. */
 @container (max-width: 32rem) {
   .speech { gap: 0.4rem; padding: 0.15rem 0.6rem; font-size: 0.95rem; }
   .spoiled, .finished { font-size: 0.85rem; line-height: 1.25; }

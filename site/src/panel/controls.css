@@ -1,3 +1,4 @@
+/* app.css takes the Trail button away in a wide window. */
 .controls { display: flex; flex-wrap: wrap; align-items: center; justify-content: space-between; gap: 0.6rem 0.4rem; }
 button { touch-action: manipulation; }
 
@@ -13,9 +14,3 @@ button { touch-action: manipulation; }
 .actions button { flex-direction: column; gap: 0; padding: 0.15rem 0; font-size: 0.75rem; }
 .actions .ask { grid-area: 2 / 3; padding: 0 0.2rem; line-height: 1.1; white-space: normal; }
 #open-trail { grid-area: 1 / 3; }
-
-/* A wide window always shows the trail. */
-@media (min-width: 78rem) and ((min-height: 40rem) or (not (any-pointer: coarse))) {
-  .actions .ask { grid-row: 1 / span 2; }
-  #open-trail { display: none; }
-}

@@ -25,7 +25,8 @@ button[aria-pressed="true"] { box-shadow: 0 0 0 1px #23181a, 0 0 0 3.5px #ffb627
   button { min-height: 2.75rem; }
 }
 
-/* Where there's no room for a row each, three columns keep the whole pile in view with the desk. */
+/* Where there's no room for a row each, three columns keep the whole pile in view with the desk.
+   That's on a short tablet, and on all that app.css calls a phone, whose 46rem this has to match. */
 @media (max-width: 46rem), (any-pointer: coarse) and (max-height: 48rem) {
   h3 { margin-bottom: 0.3rem; line-height: 1; }
   ol { grid-template-columns: repeat(3, minmax(0, 1fr)); }

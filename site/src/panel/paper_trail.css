@@ -1,4 +1,4 @@
-/* app.css says where the trail goes, and how tall it is. */
+/* app.css says where the trail goes and how tall it is, and keeps it open in a wide window. */
 .trail { display: none; grid-template-rows: auto minmax(0, 1fr); }
 .open { display: grid; }
 header { display: flex; align-items: center; justify-content: space-between; padding-left: 0.25rem; }
@@ -36,10 +36,4 @@ li button[aria-current="step"] { border-color: #ffb627; background: #ffb62738; f
 
 @media (any-pointer: coarse) {
   li button { min-height: 2.75rem; }
-}
-
-@media (min-width: 78rem) and ((min-height: 40rem) or (not (any-pointer: coarse))) {
-  .trail { display: grid; }
-  header { margin-bottom: 0.35rem; }
-  header button { display: none; }
 }
