@@ -1,10 +1,14 @@
 @import "stet/look";
 
+/* This red is --primary, in light and dark alike. It also marks whatever is urgent or lost. */
 @palette { color: #c22a23; gray: warm }
 
 :root {
   --font-heading: Rockwell, "Roboto Slab", Georgia, "DejaVu Serif", serif;
   --slide: 0.13s ease-out;
+
+  /* For stars and par, and for whatever is picked, present or hinted at. */
+  --gold: #ffb627;
 }
 
 html, body { background: light-dark(#efe7d6, #332c26); }

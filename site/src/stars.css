@@ -1,4 +1,4 @@
 .stars { display: inline-flex; color: light-dark(#b9b0a1, #6b6259); font-size: 1.15em; }
 .stars span { display: flex; }
-.earned { color: light-dark(#a86b00, #ffb627); }
-.earned :global(svg) { fill: #ffb627; }
+.earned { color: light-dark(#a86b00, var(--gold)); }
+.earned :global(svg) { fill: var(--gold); }

@@ -21,7 +21,7 @@ h3 { margin: 0; font-size: 0.85rem; text-align: center; }
 }
 
 .desk:hover { background: var(--muted); }
-.desk[aria-current] { box-shadow: inset 0 0 0 3px #ffb627; }
+.desk[aria-current] { box-shadow: inset 0 0 0 3px var(--gold); }
 
 .overtime { display: flex; flex-wrap: wrap; align-items: center; justify-content: space-between; gap: 0.5rem; }
 .numbers { display: grid; grid-template-columns: repeat(auto-fill, minmax(4.2rem, 1fr)); }

@@ -16,10 +16,10 @@ button {
   cursor: pointer;
 }
 
-button[aria-pressed="true"] { box-shadow: 0 0 0 1px #23181a, 0 0 0 3.5px #ffb627; }
+button[aria-pressed="true"] { box-shadow: 0 0 0 1px #23181a, 0 0 0 3.5px var(--gold); }
 .name { margin-right: auto; font: 700 0.92rem var(--font-heading); white-space: nowrap; }
 .note { display: flex; align-items: center; gap: 0.15rem; font-size: 0.75rem; white-space: nowrap; }
-.caught { gap: 0.25em; padding: 0.05rem 0.45rem; border-radius: 1rem; background: #c22a23; color: #fff; }
+.caught { gap: 0.25em; padding: 0.05rem 0.45rem; border-radius: 1rem; background: var(--primary); color: #fff; }
 
 @media (any-pointer: coarse) {
   button { min-height: 2.75rem; }

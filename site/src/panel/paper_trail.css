@@ -26,11 +26,11 @@ li button {
 }
 
 li button:hover { background: var(--muted); }
-li button[aria-current="step"] { border-color: #ffb627; background: #ffb62738; font-weight: 700; }
+li button[aria-current="step"] { border-color: var(--gold); background: color-mix(in srgb, var(--gold) 22%, transparent); font-weight: 700; }
 .bite { flex-basis: 100%; order: 1; color: var(--muted-foreground); font-size: 0.75rem; font-weight: 400; }
 .blame { padding: 0.05rem 0.45rem; border-radius: 1rem; font-size: 0.75rem; white-space: nowrap; }
-.par { background: #ffb627; color: #23181a; }
-.desk { background: #c22a23; color: #fff; }
+.par { background: var(--gold); color: #23181a; }
+.desk { background: var(--primary); color: #fff; }
 .undone { color: var(--muted-foreground); font-style: italic; }
 .undone .move { text-decoration: line-through 1px; }
 

@@ -9,10 +9,10 @@
 
 .highlight { fill: none; stroke-linecap: round; transition: translate var(--slide); }
 .halo { stroke: #23181a; stroke-width: 10; }
-.line { stroke: #ffb627; stroke-width: 6; }
+.line { stroke: var(--gold); stroke-width: 6; }
 
 .arrow path {
-  fill: #ffb627;
+  fill: var(--gold);
   stroke: #23181a;
   stroke-width: 4;
   stroke-linejoin: round;

@@ -19,7 +19,7 @@
 .due-in-2 { --back: -86px; --gape: -4px; --lids: -2px; }
 .due-in-1 { --back: -104px; --gape: 12px; --lids: -7px; }
 .due-in-1 .jaws rect { fill-opacity: 0.25; stroke-dasharray: none; }
-.due-in-1 .jaws circle { fill: #c22a23; }
+.due-in-1 .jaws circle { fill: var(--primary); }
 
 /* It dozes off over a finished desk, and a spoiled one is the only thing that wakes it up. */
 .finished { --lids: 13px; }
