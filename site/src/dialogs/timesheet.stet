@@ -6,11 +6,10 @@ import ../game
 import ../picture/thumbnail { Thumbnail }
 import ../progress
 import ../rules/catalog { last_desk, stars_on }
+import ../rules/overtime { first_overtime }
 import ../rules/week { week }
 import ../stars { StarRow }
 import ../words { days, desks_per_day }
-
-const first_overtime = week.size + 1
 
 // Each page of overtime ends at a multiple of this, so the first is shorter by the week.
 const desks_per_page = 100

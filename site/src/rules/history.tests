@@ -10,7 +10,7 @@ type Step = slide(Pick, Direction) | undo | redo | restart_desk | choose(u8)
 
 fn numbers(history: History) -> List<Int> { history.trail.entries.map(it => it.play.desk.moves) }
 
-// The game used extra/undo before it had a trail, so that's the model.
+// The model is extra/undo, which keeps a plain list of steps.
 test "Undo, Redo and the trail go where a plain list of steps does" (
   steps: List<Step>,
   limit: Limit,

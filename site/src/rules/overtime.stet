@@ -8,6 +8,7 @@ import ./level { Level }
 import ./pile { Topic }
 import ./route { Move, is_shortest }
 import ./solver { Search }
+import ./week { week }
 
 const in_trays: List<List<Topic>> = [
   [:budget, :budget, :minutes, :minutes, :lunch],
@@ -26,7 +27,7 @@ const greetings: List<Text> = [
   "This one was found behind the radiator.",
 ]
 
-const first_number = 16
+pub const first_overtime = week.size + 1
 
 // How many deals each desk throws back before the one that it keeps. Those were chosen once, as the
 // best puzzles, and are written down so that no change to the solver can swap a desk.
@@ -75,7 +76,7 @@ pub fn overtime_level(number: Int) -> Level {
 }
 
 fn kept_deal(number: Int) -> Desk {
-  var rng = random.new(u64(number)), to_throw_back = deals_thrown_back[number - first_number]
+  var rng = random.new(u64(number)), to_throw_back = deals_thrown_back[number - first_overtime]
   loop {
     desk = deal(edit rng, in_trays[number % in_trays.size]) else continue
     if to_throw_back == 0 { return desk }

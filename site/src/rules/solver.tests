@@ -14,7 +14,7 @@ fn page(topic: Topic, spot: Spot) -> (Topic, Area) {
   (topic, Area { x: spot.x, y: spot.y, width: 2, height: 2 })
 }
 
-// The model tries every move from every desk, with no guessing and no fingerprints.
+// The model tries every move from every desk, with no guessing.
 fn fewest_moves_by_brute_force(start: Desk) -> Int? {
   var waiting = Deque<Desk>(), seen = Set<(List<Sheet>, List<Thing>, Int)>()
   waiting.push_back(start)
