@@ -1,7 +1,7 @@
 // A desk in the middle of a game, and the one way to change it, which is to slide a sheet.
 import ./clutter { Thing, are_apart, shoved }
 import ./grid { Area, Direction, Square }
-import ./pile { Sheet, Topic, are_joined, bitten, bundle_covers, slid }
+import ./pile { Sheet, Topic, are_joined, bitten, slid }
 
 pub const moves_per_bite = 3
 
